@@ -1,0 +1,25 @@
+# Notes
+
+## Open questions for the owner
+1. **The old Python module wasn't supplied.** legacy/committee_shares.py is written from SPEC.md's
+   description of it. If the real one takes its place, only the calls in src/old_module.py should
+   need to change.
+2. **How are the totals agreed?** SPEC.md doesn't say. The module shares out all the places by
+   largest remainder. A tie goes to the stronger party, and then to the one listed first. The
+   command takes whatever totals the module gives, if they add up to the number of places.
+3. **The agreed totals can be impossible with no promises at all,** which SPEC.md doesn't foresee.
+   Strengths of 10, 4, 4, 3 and 3 on committees of 8 and 12 are an example. The command then blames
+   the totals, and publishes no new table. Should it propose other totals?
+4. **Is a promise a minimum?** It's read as "at least this many places", so a party that was
+   promised 1 place and has a share of 1.8 may get 2.
+
+## Rules that must always hold
+1. Every committee is filled exactly.
+2. Every party receives exactly its agreed total.
+3. Each entry is its exact share, rounded up or down. A share that's a whole number isn't changed.
+4. No promised place is taken away.
+5. If no table can keep rules 1 to 4, the command says so and publishes none. It never says so when
+   there is one.
+6. No other table that keeps rules 1 to 4 is closer to the exact shares.
+7. The printed exchanges turn the old table into the new one, and none of them changes a party's
+   total or a committee's size.
