@@ -1,9 +1,11 @@
 // fair-shares FILE
 //
-// Reads a chamber's parties, committees and promises.
+// Reads a chamber's parties, committees and promises, and prints each party's agreed total.
 import cli
+import glue
 import io
 import ./chamber { Chamber }
+import ./terms { Terms, WrongFigures }
 
 // Rounds each party's share of each committee, across all the committees at once.
 data Options {
@@ -16,8 +18,14 @@ fn main() -> u8 {
   options = cli.read<Options>("fair-shares") catch e { return cli.report(e) }
   text = io.read(options.file.path()) catch e { return io.report(2, "fair-shares: {e}") }
   house = Chamber.read(text) catch e { return io.report(2, "fair-shares: {options.file}: {e}") }
+  agreed = Terms.ask_old_module(house) catch e {
+    return match e {
+      glue.LibraryError(error) => io.report(4, "fair-shares: the old module failed: {error}")
+      WrongFigures(wrong) => io.report(4, "fair-shares: the old module is wrong: {wrong.message}")
+    }
+  }
 
-  io.write_stdout("{house.parties.size} parties, {house.committees.size} committees\n") catch e {
+  io.write_stdout("{agreed.totals}\n") catch e {
     return io.report(3, "fair-shares: the output is incomplete: {e}")
   }
 

@@ -1,5 +1,6 @@
 // These tests run the real main on a simulated machine.
 import server/scenarios { CommandResult, run_command }
+import ./samples { listing }
 
 // Runs a test's commands on a machine that has this text in the file in.json.
 fn with_input(text: Str, scene: fn()) {
@@ -17,5 +18,11 @@ test "a file that can't be used is refused with 2" with scenarios {
       == CommandResult { exit_code: 2, stderr: "fair-shares: \"x\": no such file or folder\n" }
     expect run_command("").exit_code == 2
     expect run_command("--help").stdout.contains("usage")
+  })
+}
+
+test "the agreed totals come from Python" with scenarios {
+  with_input(listing([2, 1], [3, 4]), () => {
+    expect run_command("in.json") == CommandResult { stdout: "[5, 2]\n" }
   })
 }

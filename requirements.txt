@@ -1,0 +1,1 @@
+# files: legacy/committee_shares.py

@@ -1,0 +1,32 @@
+// Builds chambers for tests. The parties are A, B, C and so on, and the committees C1, C2, C3.
+import ./chamber { Chamber }
+import ./terms { Terms }
+
+pub fn party_name(party: Int) -> Text { "{Char(u8(65 + party))}" }
+
+// Each promise is a committee's position, a party's position and a number of places.
+pub fn listing(strengths: [Int], sizes: [Int], promises: [(Int, Int, Int)] = []) -> Text {
+  var parties = List<Text>(), committees = List<Text>()
+  for p, strength in strengths {
+    parties.push("\{\"name\": \"{party_name(p)}\", \"strength\": {strength}}")
+  }
+
+  for c, size in sizes {
+    committees.push("\{\"name\": \"C{c + 1}\", \"size\": {size}}")
+  }
+
+  promised = promises.map(((c, p, places)) => {
+    "\{\"committee\": \"C{c + 1}\", \"party\": \"{party_name(p)}\", \"places\": {places}}"
+  })
+
+  """
+    \{"parties": [{parties.join(", ")}],
+     "committees": [{committees.join(", ")}],
+     "promises": [{promised.join(", ")}]}
+    """
+}
+
+// The figures come from the real Python module.
+pub fn terms_of(strengths: [Int], sizes: [Int], promises: [(Int, Int, Int)] = []) -> Terms {
+  Terms.ask_old_module(Chamber.read(listing(strengths, sizes, promises)))
+}

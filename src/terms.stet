@@ -1,0 +1,83 @@
+// What the new table has to work from: the chamber, and the old module's figures once they've been
+// checked.
+import ./chamber { Chamber, Places, Table }
+import ./old_module { Figures, Fraction, OldModule }
+
+pub type Terms {
+  pub readonly chamber: Chamber,
+  pub readonly shares: Table,  // In units of 1 / chamber.total_strength of a place.
+  pub readonly totals: List<Int>,
+  pub readonly old_table: Table,
+}
+  claim has_shape(@chamber, @shares), @totals.size == @chamber.parties.size
+  claim every c, committee in @chamber.committees {
+    every p, party in @chamber.parties { @shares[c][p] == committee.size * party.strength }
+  }
+  claim adds_up(@chamber, @totals, @old_table)
+
+// The table has an entry for each committee and party.
+pub spec fn has_shape(chamber: Chamber, table: Table) -> Bool {
+  table.size == chamber.committees.size and every row in table { row.size == chamber.parties.size }
+}
+
+// Every committee is filled exactly, and every party receives exactly its total.
+pub spec fn adds_up(chamber: Chamber, totals: [Int], table: Table) -> Bool {
+  has_shape(chamber, table)
+    and totals.size == chamber.parties.size
+    and (every c, committee in chamber.committees { table[c].sum() == committee.size })
+    and (every p, total in totals { table.sum(row => row[p]) == total })
+}
+
+pub table WrongFigures | message: LogLine {
+  shares               | "its shares aren't in proportion to the strengths"
+  table                | "its table doesn't add up to the committees' sizes and the agreed totals"
+}
+
+pub fn Terms.ask_old_module(take chamber: Chamber) -> Terms {
+  strengths = chamber.parties.map(party => Int(party.strength))
+  sizes = chamber.committees.map(committee => Int(committee.size))
+  figures = OldModule.calculate(strengths, sizes)
+  Terms.check(chamber, figures)
+}
+
+pub fn Terms.check(take chamber: Chamber, take figures: Figures) -> Terms {
+  if figures.shares.size != chamber.committees.size { fail WrongFigures.shares }
+
+  var shares: Table = []
+  for c, committee in chamber.committees {
+    row = chamber.parties.map(party => committee.size * party.strength)
+    if not are_equal(figures.shares[c], row, chamber.total_strength) { fail WrongFigures.shares }
+    shares.push(row)
+  }
+
+  if not is_complete(chamber, figures.totals, figures.table) { fail WrongFigures.table }
+  Terms { chamber, shares, totals: figures.totals, old_table: figures.table }
+}
+
+fn are_equal(fractions: [Fraction], numerators: [Int], denominator: Int) -> Bool {
+  if fractions.size != numerators.size { return false }
+  for i, fraction in fractions {
+    if i128(fraction.numerator) * denominator != i128(numerators[i]) * fraction.denominator {
+      return false
+    }
+  }
+
+  true
+}
+
+// Checks that a table of places adds up, by committee and by party.
+pub fn is_complete(chamber: Chamber, totals: [Int], table: Table) -> Bool {
+  claim if result { adds_up(chamber, totals, table) }
+
+  if table.size != chamber.committees.size or totals.size != chamber.parties.size { return false }
+  for c, row in table {
+    if row.size != totals.size or row.any(places => Places.of(places) is none) { return false }
+    if row.sum() != chamber.committees[c].size { return false }
+  }
+
+  for p, total in totals {
+    if table.sum(row => row[p]) != total { return false }
+  }
+
+  true
+}
