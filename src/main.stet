@@ -1,10 +1,11 @@
 // fair-shares FILE
 //
-// Reads a chamber's parties, committees and promises, and prints each party's agreed total.
+// Reads a chamber's parties, committees and promises, and prints the shares and the old table.
 import cli
 import glue
 import io
 import ./chamber { Chamber }
+import ./report
 import ./terms { Terms, WrongFigures }
 
 // Rounds each party's share of each committee, across all the committees at once.
@@ -25,7 +26,8 @@ fn main() -> u8 {
     }
   }
 
-  io.write_stdout("{agreed.totals}\n") catch e {
+  old_table = report.table_section(agreed, "Old table", agreed.old_table)
+  io.write_stdout("{report.shares_section(agreed)}\n{old_table}") catch e {
     return io.report(3, "fair-shares: the output is incomplete: {e}")
   }
 

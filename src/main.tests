@@ -21,8 +21,23 @@ test "a file that can't be used is refused with 2" with scenarios {
   })
 }
 
-test "the agreed totals come from Python" with scenarios {
+test "the shares and the old table come from Python" with scenarios {
   with_input(listing([2, 1], [3, 4]), () => {
-    expect run_command("in.json") == CommandResult { stdout: "[5, 2]\n" }
+    expect run_command("in.json") == CommandResult {
+      stdout: """
+        Exact shares      A      B  All
+        C1            2.000  1.000    3
+        C2            2.667  1.333    4
+        Total         4.667  2.333    7
+        Agreed total      5      2    7
+
+        Old table      A      B    All
+        C1             2      1      3
+        C2             3      1      4
+        Total          5      2      7
+        Distance   0.333  0.333  0.667
+
+        """,
+    }
   })
 }

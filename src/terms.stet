@@ -81,3 +81,16 @@ pub fn is_complete(chamber: Chamber, totals: [Int], table: Table) -> Bool {
 
   true
 }
+
+pub fn Terms.rounded_down(self, committee: Int, party: Int) -> Int {
+  @shares[committee][party].floor_div(@chamber.total_strength)
+}
+
+pub fn Terms.rounded_up(self, committee: Int, party: Int) -> Int {
+  @shares[committee][party].ceil_div(@chamber.total_strength)
+}
+
+// How far this many places are from an entry's exact share, in the units of `shares`.
+pub fn Terms.gap(self, committee: Int, party: Int, places: Int) -> Int {
+  (places * @chamber.total_strength - @shares[committee][party]).abs()
+}
