@@ -1,11 +1,12 @@
 // fair-shares FILE
 //
-// Reads a chamber's parties, committees and promises, and prints the shares and the old table.
+// Reads a chamber's parties, committees and promises, and prints the shares and both tables.
 import cli
 import glue
 import io
 import ./chamber { Chamber }
 import ./report
+import ./rounding
 import ./terms { Terms, WrongFigures }
 
 // Rounds each party's share of each committee, across all the committees at once.
@@ -26,8 +27,11 @@ fn main() -> u8 {
     }
   }
 
-  old_table = report.table_section(agreed, "Old table", agreed.old_table)
-  io.write_stdout("{report.shares_section(agreed)}\n{old_table}") catch e {
+  table = rounding.new_table(agreed) catch _ {
+    return io.report(1, "fair-shares: no new table: the promises and totals can't all be kept")
+  }
+
+  io.write_stdout(report.comparison(agreed, table)) catch e {
     return io.report(3, "fair-shares: the output is incomplete: {e}")
   }
 

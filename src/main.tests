@@ -21,23 +21,39 @@ test "a file that can't be used is refused with 2" with scenarios {
   })
 }
 
-test "the shares and the old table come from Python" with scenarios {
-  with_input(listing([2, 1], [3, 4]), () => {
+test "both tables are printed" with scenarios {
+  with_input(listing([2, 1], [4, 4], [(0, 1, 2)]), () => {
     expect run_command("in.json") == CommandResult {
       stdout: """
         Exact shares      A      B  All
-        C1            2.000  1.000    3
+        C1            2.667  1.333    4
         C2            2.667  1.333    4
-        Total         4.667  2.333    7
-        Agreed total      5      2    7
+        Total         5.333  2.667    8
+        Agreed total      5      3    8
 
         Old table      A      B    All
-        C1             2      1      3
+        C1             3     !1      4
+        C2             2      2      4
+        Total          5      3      8
+        Distance   1.000  1.000  2.000
+        ! is fewer places than were promised
+
+        New table      A      B    All
+        C1             2      2      4
         C2             3      1      4
-        Total          5      2      7
-        Distance   0.333  0.333  0.667
+        Total          5      3      8
+        Distance   1.000  1.000  2.000
 
         """,
+    }
+  })
+}
+
+test "impossible promises end with 1, and no table" with scenarios {
+  with_input(listing([2, 1], [4, 4], [(0, 1, 2), (1, 1, 2)]), () => {
+    expect run_command("in.json") == CommandResult {
+      exit_code: 1,
+      stderr: "fair-shares: no new table: the promises and totals can't all be kept\n",
     }
   })
 }

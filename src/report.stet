@@ -5,7 +5,16 @@ import ./terms { Terms }
 
 type Thousandths = Decimal(3)
 
-pub fn shares_section(terms: Terms) -> Text {
+pub fn comparison(terms: Terms, new_table: Table) -> Text {
+  sections = [
+    shares_section(terms),
+    table_section(terms, "Old table", terms.old_table),
+    table_section(terms, "New table", new_table),
+  ]
+  sections.join("\n")
+}
+
+fn shares_section(terms: Terms) -> Text {
   var rows: List<List<Text>> = [heading(terms, "Exact shares")]
   for c, committee in terms.chamber.committees {
     cells = terms.shares[c].map(share => in_places(terms, share))
@@ -18,7 +27,7 @@ pub fn shares_section(terms: Terms) -> Text {
   aligned(rows)
 }
 
-pub fn table_section(terms: Terms, title: Str, table: Table) -> Text {
+fn table_section(terms: Terms, title: Str, table: Table) -> Text {
   var rows: List<List<Text>> = [heading(terms, title)], used_marks = Set<Mark>()
   for c, committee in terms.chamber.committees {
     var cells = List<Text>()
