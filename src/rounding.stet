@@ -4,12 +4,18 @@ import ./rules { is_fair }
 import ./search
 import ./terms { Terms }
 
-pub data Impossible {}
-
+// Fails with an Obstacle if there's no fair table.
 pub fn new_table(terms: Terms) -> Table {
   claim if succeeds { is_fair(terms, result) }
+  claim if fails {
+    every other: Table { not is_fair(terms, other) }
+  }
 
-  table = search.closest_table(terms) else fail Impossible {}
+  table = search.closest_table(terms) catch obstacle {
+    if not obstacle.blocks(terms) { panic("the search gave up without a good reason") }
+    fail obstacle
+  }
+
   if not rules.check_fair(terms, table) { panic("the search gave a table that isn't fair") }
   table
 }

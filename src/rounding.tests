@@ -1,4 +1,5 @@
 import ./model
+import ./obstacle { Obstacle }
 import ./samples { terms_of }
 
 test "a small party's places are spread out, and not patched into the last committee" {
@@ -36,7 +37,7 @@ test "the table is the best of all the fair tables, and is only refused if there
     terms = terms_of(case.strengths, case.sizes, case.promises)
     fair = case.fair_tables(terms.totals)
     if fair.is_empty() {
-      expect new_table(terms) fails Impossible {}
+      expect new_table(terms) fails Obstacle(_)
       refused += 1
       continue
     }

@@ -5,6 +5,7 @@
 // moves across the table. This is a minimum-cost flow by successive shortest paths. The graph
 // library has one, but its 32-bit costs can't hold an exact distance with a tie-break.
 import ./chamber { Table }
+import ./obstacle { Obstacle }
 import ./rules
 import ./terms { Terms }
 
@@ -29,18 +30,20 @@ type Draft { table: Table, choices: List<Choice>, party_count: Int }
 // The cheapest way found to a node, with the position of the choice that's its last edge.
 data Route { cost: Cost = Cost {}, last_choice: Int? = none }
 
-// Returns none if there's no fair table.
-pub fn closest_table(terms: Terms) -> Table? {
+// Fails with an Obstacle if there's no fair table.
+pub fn closest_table(terms: Terms) -> Table {
   var draft = Draft { table: [], choices: [], party_count: terms.totals.size }
-  for c in 0..terms.shares.size { try draft.add_committee(terms, c) }
+  for c in 0..terms.shares.size { draft.add_committee(terms, c) }
 
   var excess =
     List.filled_by(draft.party_count, p => draft.table.sum(row => row[p]) - terms.totals[p])
   while excess.any(extra => extra > 0) {
     routes = draft.cheapest_routes(node => node < excess.size and excess[node] > 0)
-    taker = try List
-      .filled_by(excess.size, p => p)
-      .first_where(p => excess[p] < 0 and routes[p] is not none)
+    is_reached = routes[..excess.size].map(route => route is not none)
+
+    // If no chain leads to a party with too few, those that it does reach are stuck with too many.
+    taker = List.filled_by(excess.size, p => p).first_where(p => is_reached[p] and excess[p] < 0)
+      else fail Obstacle.group_over_total(is_reached)
     giver = draft.pass_place(routes, taker)
     excess[giver] -= 1
     excess[taker] += 1
@@ -49,12 +52,12 @@ pub fn closest_table(terms: Terms) -> Table? {
   draft.table
 }
 
-// Rounds a committee by itself. Returns none if its promises can't be kept.
-fn Draft.add_committee(edit self, terms: Terms, c: Int) -> ()? {
+// Rounds a committee by itself.
+fn Draft.add_committee(edit self, terms: Terms, c: Int) {
   var row = List.filled_by(@party_count, p => rules.least(terms, c, p)), choices = List<Choice>()
   for p, least in row {
     most = terms.rounded_up(c, p)
-    if least > most { return none }
+    if least > most { fail Obstacle.promise_too_large(c, p) }
     if least == most { continue }
 
     distance = terms.gap(c, p, most) - terms.gap(c, p, least)
@@ -63,7 +66,7 @@ fn Draft.add_committee(edit self, terms: Terms, c: Int) -> ()? {
   }
 
   spare = terms.chamber.committees[c].size - row.sum()
-  if spare < 0 { return none }
+  if spare < 0 { fail Obstacle.committee_too_small(c) }
 
   choices.sort_by(choice => choice.cost)
   for edit choice in choices[..spare] {
@@ -73,7 +76,6 @@ fn Draft.add_committee(edit self, terms: Terms, c: Int) -> ()? {
 
   @table.push(row)
   @choices.append(choices)
-  ()
 }
 
 // The nodes that a choice's edge leads from and to.

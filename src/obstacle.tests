@@ -1,0 +1,25 @@
+import ./samples { terms_of }
+
+test "a promise is only too large if it's above the share rounded up" {
+  obstacle = Obstacle.promise_too_large(0, 1)
+  expect obstacle.blocks(terms_of([2, 1], [4], [(0, 1, 3)]))
+  expect not obstacle.blocks(terms_of([2, 1], [4], [(0, 1, 2)]))
+}
+
+test "a committee is only too small if it owes more than its size" {
+  obstacle = Obstacle.committee_too_small(0)
+  expect obstacle.blocks(terms_of([2, 1], [4], [(0, 0, 3), (0, 1, 2)]))
+  expect not obstacle.blocks(terms_of([2, 1], [4], [(0, 0, 2), (0, 1, 2)]))
+}
+
+test "a group is only over its total if it can't avoid that" {
+  obstacle = Obstacle.group_over_total([false, true])
+  expect obstacle.blocks(terms_of([2, 1], [4, 4], [(0, 1, 2), (1, 1, 2)]))
+  expect not obstacle.blocks(terms_of([2, 1], [4, 4], [(0, 1, 2)]))
+}
+
+test "an obstacle that names something outside the table is refused" {
+  obstacle: Obstacle =
+    each(:promise_too_large(0, 2), :committee_too_small(-1), :group_over_total([true]))
+  expect not obstacle.blocks(terms_of([2, 1], [4]))
+}
