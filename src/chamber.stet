@@ -74,6 +74,10 @@ pub fn Chamber.read(text: [u8]) -> Chamber {
   }
 }
 
+pub fn Chamber.without_promises(self) -> Chamber {
+  Chamber { ..self, promised: List.filled(@committees.size, List.filled(@parties.size, 0)) }
+}
+
 fn promised_places(listing: Listing) -> Table {
   parties = positions_by_name(listing.parties.map(party => party.name))
   committees = positions_by_name(listing.committees.map(committee => committee.name))

@@ -5,6 +5,7 @@ import cli
 import glue
 import io
 import ./chamber { Chamber }
+import ./refusal
 import ./report
 import ./rounding
 import ./terms { Terms, WrongFigures }
@@ -27,8 +28,9 @@ fn main() -> u8 {
     }
   }
 
-  table = rounding.new_table(agreed) catch _ {
-    return io.report(1, "fair-shares: no new table: the promises and totals can't all be kept")
+  table = rounding.new_table(agreed) catch obstacle {
+    io.print_error("fair-shares: {refusal.explain(agreed, obstacle)}")
+    return 1
   }
 
   io.write_stdout(report.comparison(agreed, table)) catch e {

@@ -53,7 +53,14 @@ test "impossible promises end with 1, and no table" with scenarios {
   with_input(listing([2, 1], [4, 4], [(0, 1, 2), (1, 1, 2)]), () => {
     expect run_command("in.json") == CommandResult {
       exit_code: 1,
-      stderr: "fair-shares: no new table: the promises and totals can't all be kept\n",
+      stderr: """
+        fair-shares: no new table: the promised places can't all be kept
+        B would hold at least 4 places, against 3 agreed.
+        It follows from these promises:
+          2 places for B on C1
+          2 places for B on C2
+
+        """,
     }
   })
 }

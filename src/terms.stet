@@ -82,6 +82,10 @@ pub fn is_complete(chamber: Chamber, totals: [Int], table: Table) -> Bool {
   true
 }
 
+pub fn Terms.without_promises(self) -> Terms {
+  Terms { ..self, chamber: @chamber.without_promises() }
+}
+
 pub fn Terms.rounded_down(self, committee: Int, party: Int) -> Int {
   @shares[committee][party].floor_div(@chamber.total_strength)
 }

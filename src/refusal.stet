@@ -1,0 +1,71 @@
+// Tells the whip's office why there's no new table.
+import printf
+import ./obstacle { Obstacle, fewest_held, group_total, places_owed }
+import ./rounding
+import ./terms { Terms }
+
+pub fn explain(terms: Terms, obstacle: Obstacle) -> Text {
+  // Giving up promises would be no use if the totals were impossible by themselves.
+  unpromised = terms.without_promises()
+  _ = rounding.new_table(unpromised) catch deeper {
+    return "no new table: the agreed totals can't be met, even with no promises\n"
+      + printf.replace_control_chars(reason(unpromised, deeper))
+  }
+
+  var lines: List<Text> = [
+    "no new table: the promised places can't all be kept",
+    reason(terms, obstacle),
+    "It follows from these promises:",
+  ]
+  for (c, p) in obstacle.promises(terms) {
+    places = terms.chamber.promised[c][p].with_noun("place")
+    lines.push(
+      "  {places} for {terms.chamber.parties[p].name} on {terms.chamber.committees[c].name}"
+    )
+  }
+
+  lines.map(line => printf.replace_control_chars(line)).join("\n")
+}
+
+fn reason(terms: Terms, obstacle: Obstacle) -> Text {
+  match obstacle {
+    :promise_too_large(c, p) => {
+      party = terms.chamber.parties[p].name
+      most = terms.rounded_up(c, p).with_noun("place")
+      "{party}'s share of {terms.chamber.committees[c].name}, rounded up, is only {most}."
+    }
+    :committee_too_small(c) => {
+      committee = terms.chamber.committees[c]
+      "{committee.name} has {committee.size.with_noun("place")}, but its promises and its other "
+        + "shares, rounded down, come to {places_owed(terms, c)}."
+    }
+    :group_over_total(is_member) => group_reason(terms, is_member)
+  }
+}
+
+// If a group must have too many places, the other parties must have too few. This names whichever
+// side has fewer parties.
+fn group_reason(terms: Terms, is_member: [Bool]) -> Text {
+  held = fewest_held(terms, is_member)
+  total = group_total(terms, is_member)
+  if 2 * is_member.count(is_in => is_in) <= is_member.size {
+    group = names(terms, p => is_member[p])
+    return "{group} would hold at least {held.with_noun("place")}, against {total} agreed."
+  }
+
+  all_places = terms.totals.sum()
+  others = names(terms, p => not is_member[p])
+  most = (all_places - held).with_noun("place")
+  "{others} could hold at most {most}, against {all_places - total} agreed."
+}
+
+// Gives "A", or "A, B and C together".
+fn names(terms: Terms, is_named: fn(Int) -> Bool) -> Text {
+  var named = List<Text>()
+  for p, party in terms.chamber.parties {
+    if is_named(p) { named.push(party.name) }
+  }
+
+  last = named.pop() else panic("each side of an obstacle has a party")
+  if named.is_empty() { last } else { "{named.join(", ")} and {last} together" }
+}

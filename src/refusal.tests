@@ -1,0 +1,77 @@
+import ./chamber { Chamber }
+import ./model
+import ./samples { listing, terms_of }
+
+// Returns no lines if there's a new table.
+fn refusal_lines(terms: Terms) -> List<Text> {
+  _ = rounding.new_table(terms) catch obstacle {
+    return explain(terms, obstacle).lines().map(line => "{line}")
+  }
+
+  []
+}
+
+test "a promise is above the share rounded up" {
+  expect refusal_lines(terms_of([2, 1], [4], [(0, 1, 3)])) == [
+    "no new table: the promised places can't all be kept",
+    "B's share of C1, rounded up, is only 2 places.",
+    "It follows from these promises:",
+    "  3 places for B on C1",
+  ]
+}
+
+test "a committee has promised too much, and a harmless promise isn't blamed" {
+  expect refusal_lines(terms_of([6, 1, 1], [4], [(0, 0, 3), (0, 1, 1), (0, 2, 1)]))[1..] == [
+    "C1 has 4 places, but its promises and its other shares, rounded down, come to 5.",
+    "It follows from these promises:",
+    "  1 place for B on C1",
+    "  1 place for C on C1",
+  ]
+}
+
+test "a party is promised more than its total" {
+  expect refusal_lines(terms_of([9, 1], [4, 4, 4], [(0, 1, 1), (2, 1, 1)]))[1..] == [
+    "B would hold at least 2 places, against 1 agreed.",
+    "It follows from these promises:",
+    "  1 place for B on C1",
+    "  1 place for B on C3",
+  ]
+}
+
+test "promises to others leave a party no room" {
+  terms = terms_of([1, 1, 1], [1, 1, 2, 2], [(0, 0, 1), (1, 1, 1), (2, 0, 1), (2, 1, 1)])
+  expect refusal_lines(terms)[1] == "C could hold at most 1 place, against 2 agreed."
+}
+
+test "promises aren't blamed for totals that are impossible anyway" {
+  promises: List<(Int, Int, Int)> = each([], [(0, 0, 8)])
+  expect refusal_lines(terms_of([10, 4, 4, 3, 3], [8, 12], promises)) == [
+    "no new table: the agreed totals can't be met, even with no promises",
+    "D and E together could hold at most 5 places, against 6 agreed.",
+  ]
+}
+
+test "a name can't add a line" {
+  text = listing([2, 1], [4], [(0, 1, 3)]).replace(`"B"`, `"B\n\u001b[2J"`)
+  lines = refusal_lines(Terms.ask_old_module(Chamber.read(text)))
+  expect lines[3..] == ["  3 places for B\u{fffd}\u{fffd}[2J on C1"]
+}
+
+test "the promises that are blamed are impossible without the others" {
+  var tried = 0
+  for seed in 0..2000 {
+    case = model.random_case(seed)
+    terms = terms_of(case.strengths, case.sizes, case.promises)
+    _ = rounding.new_table(terms) catch obstacle {
+      blamed = obstacle.promises(terms)
+      promises = case.promises.filter(((c, p, _)) => blamed.has((c, p)))
+      expect model.Case { ..case, promises }.fair_tables(terms.totals).is_empty()
+
+      is_possible = not model.Case { ..case, promises: [] }.fair_tables(terms.totals).is_empty()
+      expect explain(terms, obstacle).contains("promised places") == is_possible
+      tried += 1
+    }
+  }
+
+  expect tried > 200
+}
