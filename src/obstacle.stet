@@ -115,6 +115,12 @@ fn lower_bounds(terms: Terms, is_member: [Bool], committee: Int) -> (Int, Int) {
       }
     }
 
+    prove every table: Table {
+      if is_fair(terms, table) {
+        least(terms, committee, p) <= table[committee][p] <= terms.rounded_up(committee, p)
+      }
+    }
+
     if is_member[p] {
       owed += least(terms, committee, p)
     } else {

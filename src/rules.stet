@@ -2,14 +2,28 @@
 import ./chamber { Chamber, Table }
 import ./terms { Terms, adds_up, is_complete }
 
-// The table adds up, and each entry is its exact share rounded up or down, and keeps its promise.
+// The table adds up, and each of its entries is allowed.
 pub spec fn is_fair(terms: Terms, table: Table) -> Bool {
   adds_up(terms.chamber, terms.totals, table) and every c, row in table {
-    every p, places in row {
-      error(terms.chamber, c, p, places) < terms.chamber.total_strength
-        and places >= terms.chamber.promised[c][p]
-    }
+    every p, places in row { is_allowed(terms.chamber, c, p, places) }
   }
+}
+
+// The entry is its exact share rounded up or down, and is at least what was promised.
+pub spec fn is_allowed(chamber: Chamber, committee: Int, party: Int, places: Int) -> Bool {
+  0 <= committee < chamber.committees.size
+    and 0 <= party < chamber.parties.size
+    and error(chamber, committee, party, places) < chamber.total_strength
+    and places >= chamber.promised[committee][party]
+}
+
+// A table's distance from the exact shares, times the total strength.
+pub spec fn distance(terms: Terms, table: Table) -> Int {
+  range_list(0, table.size).sum(c => row_distance(terms.chamber, c, table[c]))
+}
+
+pub spec fn row_distance(chamber: Chamber, committee: Int, row: [Int]) -> Int {
+  range_list(0, row.size).sum(p => error(chamber, committee, p, row[p]))
 }
 
 // How far this many places are from size * strength / total strength, times the total strength.

@@ -6,6 +6,7 @@
 // library has one, but its 32-bit costs can't hold an exact distance with a tie-break.
 import ./chamber { Table }
 import ./obstacle { Obstacle }
+import ./prices { Prices }
 import ./rules
 import ./terms { Terms }
 
@@ -30,8 +31,8 @@ type Draft { table: Table, choices: List<Choice>, party_count: Int }
 // The cheapest way found to a node, with the position of the choice that's its last edge.
 data Route { cost: Cost = Cost {}, last_choice: Int? = none }
 
-// Fails with an Obstacle if there's no fair table.
-pub fn closest_table(terms: Terms) -> Table {
+// Returns the table with the prices that vouch for it, or fails with an Obstacle.
+pub fn closest_table(terms: Terms) -> (Table, Prices) {
   var draft = Draft { table: [], choices: [], party_count: terms.totals.size }
   for c in 0..terms.shares.size { draft.add_committee(terms, c) }
 
@@ -49,7 +50,15 @@ pub fn closest_table(terms: Terms) -> Table {
     excess[taker] += 1
   }
 
-  draft.table
+  prices = draft.prices()
+  (draft.table, prices)
+}
+
+// A node's price is the cost of the cheapest route to it from anywhere.
+fn Draft.prices(self) -> Prices {
+  costs = @cheapest_routes(_ => true)
+    .map(route => route?.cost.distance else panic("every node is a start"))
+  Prices { parties: costs[..@party_count], committees: costs[@party_count..] }
 }
 
 // Rounds a committee by itself.
