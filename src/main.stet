@@ -1,6 +1,7 @@
 // fair-shares FILE
 //
-// Reads a chamber's parties, committees and promises, and prints the shares and both tables.
+// Reads a chamber's parties, committees and promises, and prints the exact shares, the old table,
+// the new one and the exchanges between them.
 import cli
 import glue
 import io

@@ -21,7 +21,7 @@ test "a file that can't be used is refused with 2" with scenarios {
   })
 }
 
-test "both tables are printed" with scenarios {
+test "both tables are printed, with their distances and the exchanges" with scenarios {
   with_input(listing([2, 1], [4, 4], [(0, 1, 2)]), () => {
     expect run_command("in.json") == CommandResult {
       stdout: """
@@ -43,6 +43,10 @@ test "both tables are printed" with scenarios {
         C2             3      1      4
         Total          5      3      8
         Distance   1.000  1.000  2.000
+
+        Exchange  One place on  Goes from  To
+        1         C1            A          B
+                  C2            B          A
 
         """,
     }

@@ -1,6 +1,7 @@
 // Lays out the tables for the whip's office to read.
 import unicode
 import ./chamber { Table }
+import ./exchanges { Exchange }
 import ./terms { Terms }
 
 type Thousandths = Decimal(3)
@@ -10,6 +11,7 @@ pub fn comparison(terms: Terms, new_table: Table) -> Text {
     shares_section(terms),
     table_section(terms, "Old table", terms.old_table),
     table_section(terms, "New table", new_table),
+    exchanges_section(terms, exchanges.between(terms.old_table, new_table)),
   ]
   sections.join("\n")
 }
@@ -49,6 +51,22 @@ fn table_section(terms: Terms, title: Str, table: Table) -> Text {
   }
 
   text
+}
+
+fn exchanges_section(terms: Terms, steps: [Exchange]) -> Text {
+  if steps.is_empty() { return "No exchanges: the tables are the same.\n" }
+
+  parties = terms.chamber.parties
+  var rows: List<List<Text>> = [["Exchange", "One place on", "Goes from", "To"]]
+  for number, exchange in steps {
+    for position, move in exchange.moves {
+      label = if position == 0 { "{number + 1}" } else { "" }
+      committee = terms.chamber.committees[move.committee]
+      rows.push([label, committee.name, parties[move.from].name, parties[move.to].name])
+    }
+  }
+
+  unicode.format_table(rows, [])
 }
 
 table Mark       | sign: Str | meaning: Str {

@@ -33,3 +33,9 @@ test "the largest distance that the limits allow is exact" {
   expect distance_line(terms, [[0, 1_000_000]])
     == ["Distance", "1000000.000", "1000000.000", "2000000.000"]
 }
+
+test "a table that hasn't changed has no exchanges" {
+  terms = terms_of([2, 1], [3, 4])
+  expect comparison(terms, terms.old_table)
+    .ends_with("\n\nNo exchanges: the tables are the same.\n")
+}
