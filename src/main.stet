@@ -18,6 +18,9 @@ data Options {
 
 Options is cli.Cli { file as "FILE" }
 
+// Nothing is published until a new table has been made and checked.
+claim before io.write_stdout(_) { rounding.new_table returned _ }
+
 fn main() -> u8 {
   options = cli.read<Options>("fair-shares") catch e { return cli.report(e) }
   text = io.read(options.file.path()) catch e { return io.report(2, "fair-shares: {e}") }

@@ -1,5 +1,7 @@
 // These tests run the real main on a simulated machine.
+import system { FakeDisk, FakeEnv, FakeLog, FakeStdout }
 import server/scenarios { CommandResult, run_command }
+import ./old_module { OldModule }
 import ./samples { listing }
 
 // Runs a test's commands on a machine that has this text in the file in.json.
@@ -67,4 +69,33 @@ test "impossible promises end with 1, and no table" with scenarios {
         """,
     }
   })
+}
+
+// Stands in for a Python module that raises an exception, or else returns nothing useful.
+type BrokenModule { raises: Bool }
+
+BrokenModule is OldModule {
+  fn calculate(self, _strengths: [Int], _sizes: [Int]) -> old_module.Figures
+      fails glue.LibraryError {
+    if @raises { fail glue.LibraryError { message: "division by zero" } }
+    old_module.Figures { shares: [], totals: [], table: [] }
+  }
+}
+
+test "a broken old module ends with 4, and no table"
+    with OldModule = BrokenModule { raises: false },
+      Env = FakeEnv.new(),
+      Fs, Disk = FakeDisk.new(),
+      Log = FakeLog.new(),
+      Stdout, Console = FakeStdout.new() {
+  Fs.files["in.json"] = copy listing([2, 1], [4]).bytes
+  Env.arguments = ["in.json"]
+  expect main() == 4
+  OldModule.raises = true
+  expect main() == 4
+  expect Stdout.out == ""
+  expect Log.lines == [
+    "fair-shares: the old module is wrong: its shares aren't in proportion to the strengths",
+    `fair-shares: the old module failed: "division by zero"`,
+  ]
 }
