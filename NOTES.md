@@ -23,3 +23,18 @@
 6. No other table that keeps rules 1 to 4 is closer to the exact shares.
 7. The printed exchanges turn the old table into the new one, and none of them changes a party's
    total or a committee's size.
+
+## Other rules
+- Of equally close tables, the one that moves the fewest places from the old table is chosen. Any
+  tie that's left depends on the order of the file, so the same file always gives the same table.
+- Promises and rounding come before distance, so the new table can be further from the shares than
+  the old one.
+- The old module knows nothing of promises. Its table is printed as it is, with faults marked.
+- The exchanges move as few places as possible, but aren't always the fewest exchanges.
+- A refusal gives one obstacle, though there may be more. The promises that it names can't all be
+  kept, but a shorter list may be impossible too.
+- Shares and distances are exact, and are rounded to three decimal places only when they're printed.
+- Strengths and sizes are whole numbers, and may be 0, though some party has to have strength. To
+  keep the arithmetic exact, the strengths may add up to 10^12 at most, and the places to 10^6.
+- Names are matched without regard to case or outer spaces. A repeated name, a second promise for
+  the same party and committee, and an unknown field are all refused.
