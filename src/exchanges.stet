@@ -27,7 +27,6 @@ pub fn between(before: Table, after: Table) -> List<Exchange> {
 
   var table = copy before, exchanges = List<Exchange>()
   while table != after {
-    invariant is_same_shape(table, before)
     invariant every c, row in before {
       every p, places in row {
         table[c][p] == places + exchanges.sum(exchange => gain(exchange.moves, c, p))
@@ -52,12 +51,7 @@ fn apply(edit table: Table, moves: [Move]) {
     every p, places in row { table[c][p] == places + gain(moves, c, p) }
   }
 
-  for done, move in moves {
-    invariant is_same_shape(table, old table)
-    invariant every c, row in old table {
-      every p, places in row { table[c][p] == places + gain(moves[..done], c, p) }
-    }
-
+  for move in moves {
     table[move.committee][move.from] -= 1
     table[move.committee][move.to] += 1
   }

@@ -64,8 +64,6 @@ pub fn group_total(terms: Terms, is_member: [Bool]) -> Int {
 
   var sum = 0
   for p, total in terms.totals {
-    invariant sum == group_places(is_member, terms.totals, p)
-
     if is_member[p] { sum += total }
   }
 

@@ -137,6 +137,8 @@ proof fn entries_are_no_worse(
   if count > 0 {
     p = count - 1
     entries_are_no_worse(prices, terms, c, row, other, p)
+
+    // Two allowed entries are equal or neighbors.
     prove -1 <= row[p] - other[p] <= 1
     prove net(prices, terms, c, p, row[p]) <= net(prices, terms, c, p, other[p])
   }
