@@ -52,8 +52,8 @@ Sixty committees and a dozen parties take a twentieth of a second. The time grow
 of the table: 2,000 committees and 70 parties take about a minute.
 
 ## How far to trust it
-**Checked on every run, by checks that are proved to be enough.** Neither Python nor the search is
-trusted. A wrong answer from either stops the command before it prints a table.
+**Checked on every run, by checks that are proved to be enough.** If one of them fails, the
+command stops and prints no table.
 - Python's shares are exact, and its table adds up to the committees' sizes and its own totals.
 - The new table fills every committee, gives every party its total, has each share rounded up or
   down, and keeps every promise.
@@ -61,7 +61,7 @@ trusted. A wrong answer from either stops the command before it prints a table.
 - When the command says that no table is possible, there's none.
 
 **Proved.**
-- The report is only printed after a new table has passed those checks.
+- A report is only printed for a new table that has passed those checks.
 - The exchanges that are found turn the old table into the new one, and none changes a party's
   total or a committee's size.
 

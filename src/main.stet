@@ -18,8 +18,13 @@ data Options {
 
 Options is cli.Cli { file as "FILE" }
 
-// Nothing is published until a new table has been made and checked.
-claim before io.write_stdout(_) { rounding.new_table returned _ }
+// All that's published is the report on a new table that has been made and checked.
+claim before io.write_stdout(text) {
+  any report.comparison(_, _) returned made { made.bytes == text }
+}
+
+claim before report.comparison(agreed, table) { rounding.new_table(agreed) returned table }
+claim never uses Stdout except [io.write_stdout, cli.read, cli.report]  // cli prints the help.
 
 fn main() -> u8 {
   options = cli.read<Options>("fair-shares") catch e { return cli.report(e) }

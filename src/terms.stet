@@ -41,6 +41,20 @@ pub fn Terms.ask_old_module(take chamber: Chamber) -> Terms {
 }
 
 pub fn Terms.check(take chamber: Chamber, take figures: Figures) -> Terms {
+  claim if succeeds {
+    identical(result.chamber, old chamber)
+      and result.totals == old figures.totals
+      and result.old_table == old figures.table
+  }
+
+  claim if succeeds {
+    every c, row in result.shares {
+      every p, share in row {
+        is_ratio(old figures.shares[c][p], share, result.chamber.total_strength)
+      }
+    }
+  }
+
   if figures.shares.size != chamber.committees.size { fail WrongFigures.shares }
 
   var shares: Table = []
@@ -54,7 +68,16 @@ pub fn Terms.check(take chamber: Chamber, take figures: Figures) -> Terms {
   Terms { chamber, shares, totals: figures.totals, old_table: figures.table }
 }
 
+spec fn is_ratio(fraction: Fraction, numerator: Int, denominator: Int) -> Bool {
+  fraction.numerator * denominator == numerator * fraction.denominator
+}
+
 fn are_equal(fractions: [Fraction], numerators: [Int], denominator: Int) -> Bool {
+  claim if result {
+    fractions.size == numerators.size
+      and every i, fraction in fractions { is_ratio(fraction, numerators[i], denominator) }
+  }
+
   if fractions.size != numerators.size { return false }
   for i, fraction in fractions {
     if i128(fraction.numerator) * denominator != i128(numerators[i]) * fraction.denominator {
