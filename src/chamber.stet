@@ -55,7 +55,49 @@ pub Mistake is Shown {
   }
 }
 
+// The chamber has the file's parties and committees, in order, and just the file's promises.
+pub spec fn is_read_from(chamber: Chamber, text: [u8]) -> Bool {
+  any listing: Listing {
+    json.means_strictly(json.unmarked(text), listing)
+      and chamber.parties == listing.parties
+      and chamber.committees == listing.committees
+      and holds_promises(listing, listing.promises, chamber.promised)
+  }
+}
+
+// Each promise is at its own party and committee, and every other entry is 0.
+spec fn holds_promises(listing: Listing, promises: [Promise], promised: Table) -> Bool {
+  promised.size == listing.committees.size
+    and (every row in promised { row.size == listing.parties.size })
+    and (every promise in promises {
+      any c in 0..listing.committees.size {
+        any p in 0..listing.parties.size { is_for(promise, listing, c, p) }
+      }
+    })
+    and every c, row in promised {
+      every p, places in row { is_as_promised(listing, promises, c, p, places) }
+    }
+}
+
+spec fn is_as_promised(listing: Listing, promises: [Promise], c: Int, p: Int, places: Int) -> Bool {
+  (places == 0 or any promise in promises { is_for(promise, listing, c, p) })
+    and every promise in promises {
+      not is_for(promise, listing, c, p) or places == promise.places
+    }
+}
+
+spec fn is_for(promise: Promise, listing: Listing, c: Int, p: Int) -> Bool {
+  0 <= c < listing.committees.size
+    and 0 <= p < listing.parties.size
+    and is_same_name(promise.committee, listing.committees[c].name)
+    and is_same_name(promise.party, listing.parties[p].name)
+}
+
+spec fn is_same_name(a: Text, b: Text) -> Bool { unicode.name_key(a) == unicode.name_key(b) }
+
 pub fn Chamber.read(text: [u8]) -> Chamber {
+  claim if succeeds { is_read_from(result, text) }
+
   listing = json.decode_strict<Listing>(text) catch e { fail Mistake.malformed(e) }
 
   strength = listing.parties.sum(party => i128(party.strength))
@@ -79,12 +121,23 @@ pub fn Chamber.without_promises(self) -> Chamber {
 }
 
 fn promised_places(listing: Listing) -> Table {
+  claim if succeeds { holds_promises(listing, listing.promises, result) }
+
   parties = positions_by_name(listing.parties.map(party => party.name))
   committees = positions_by_name(listing.committees.map(committee => committee.name))
 
   var promised = List.filled(listing.committees.size, List.filled(listing.parties.size, 0))
   var seen = Set<(Int, Int)>()
-  for promise in listing.promises {
+  for at, promise in listing.promises {
+    invariant holds_promises(listing, listing.promises[..at], promised)
+    invariant every earlier in listing.promises[..at] {
+      every c in 0..listing.committees.size {
+        every p in 0..listing.parties.size {
+          if is_for(earlier, listing, c, p) { seen.has((c, p)) }
+        }
+      }
+    }
+
     party =
       parties.get(unicode.name_key(promise.party)) else fail Mistake.unknown_party(promise.party)
     committee = committees.get(unicode.name_key(promise.committee))
@@ -102,6 +155,16 @@ fn promised_places(listing: Listing) -> Table {
 }
 
 fn positions_by_name(names: [Name]) -> Map<Text, Int> {
+  claim if succeeds {
+    every position, name in names { result.get(unicode.name_key(name)) == position }
+  }
+
+  claim if succeeds {
+    every key, position in result {
+      0 <= position < names.size and unicode.name_key(names[position]) == key
+    }
+  }
+
   var positions = Map<Text, Int>()
   for position, name in names {
     key = unicode.name_key(name)

@@ -1,3 +1,6 @@
+import random
+import ./samples { listing }
+
 const two_parties = `{"name": "Red", "strength": 5}, {"name": "Green", "strength": 2}`
 const two_committees = `{"name": "Finance", "size": 3}, {"name": "Home Affairs", "size": 4}`
 
@@ -15,6 +18,38 @@ test "promises find their entries, whatever the case of the names" {
   chamber = read_lists(promises: `{"party": "RED", "committee": " home affairs", "places": 2}`)
   expect chamber.total_strength == 7
   expect chamber.promised == [[0, 0], [2, 0]]
+}
+
+// The claims would let every file be refused, so this also shows that a good one isn't.
+test "promises are read in any order, from a chamber of any shape" (seed: u64) {
+  var rng = random.new(seed), promises = List<(Int, Int, Int)>()
+  strengths = List.filled(1 + rng.below(12), 1)
+  sizes = List.filled(rng.below(12), 3)
+  var expected = List.filled(sizes.size, List.filled(strengths.size, 0))
+  for c, edit row in expected {
+    for p, edit places in row {
+      if rng.below(3) > 0 { continue }
+      places = rng.below(5)
+      promises.push((c, p, places))
+    }
+  }
+
+  rng.shuffle(edit promises)
+  expect Chamber.read(listing(strengths, sizes, promises)).promised == expected
+}
+
+test "a promise for a name that's both a party and a committee finds each of them" {
+  chamber = read_lists(
+    committees: `{"name": "Green", "size": 3}, {"name": "Red", "size": 4}`,
+    promises: `{"party": "Red", "committee": "Red", "places": 2}`,
+  )
+  expect chamber.promised == [[0, 0], [2, 0]]
+}
+
+test "a second promise is refused, even if it's spelled differently or the first is for 0" {
+  first = `{"party": "Red", "committee": "Finance", "places": 0}`
+  second = `{"party": "red ", "committee": "FINANCE", "places": 1}`
+  expect read_lists(promises: "{first}, {second}") fails :promised_twice("red ", "FINANCE")
 }
 
 test "a promise has to name one listed entry" {
@@ -36,6 +71,8 @@ test "numbers have to be whole and in range" {
   bad = each("-1", "2.5", "1000000000001", "99999999999999999999", `"5"`)
   expect read_lists(parties: two_parties.replace("5", bad)) fails :malformed(_)
   expect read_lists(committees: two_committees.replace("3", bad)) fails :malformed(_)
+  promise = `{"party": "Red", "committee": "Finance", "places": 1}`
+  expect read_lists(promises: promise.replace("1", bad)) fails :malformed(_)
 }
 
 test "the sums have to be in range" {
@@ -51,4 +88,16 @@ test "a misspelled or repeated field can't drop the promises unnoticed" {
   expect Chamber.read(start + `"promises": []}`).promised == []
   expect Chamber.read(start + `"promised": []}`) fails :malformed(_)
   expect Chamber.read(start + `"promises": [], "promises": []}`) fails :malformed(_)
+}
+
+fn message(mistake: Mistake) -> Text { "{mistake}" }
+
+test message {
+  :no_strength                  => "no party has any strength"
+  :too_much_strength            => "the strengths add up to more than 1000000000000"
+  :too_many_places              => "the committees have more than 1000000 places in all"
+  :listed_twice("Red")          => `"Red" is listed twice`
+  :unknown_party("Blue")        => "a promise names the party Blue, which isn't listed"
+  :unknown_committee("Art")     => "a promise names the committee Art, which isn't listed"
+  :promised_twice("Red", "Art") => `"Red" has two promises on Art`
 }
