@@ -5,11 +5,12 @@
 import cli
 import glue
 import io
-import ./chamber { Chamber }
+import ./chamber { Chamber, Table, is_read_from }
 import ./refusal
 import ./report
 import ./rounding
-import ./terms { Terms, WrongFigures }
+import ./rules { distance, is_fair, is_impossible }
+import ./terms { Terms, WrongFigures, is_from_old_module }
 
 // Rounds each party's share of each committee, across all the committees at once.
 data Options {
@@ -24,9 +25,43 @@ claim before io.write_stdout(text) {
 }
 
 claim before report.comparison(agreed, table) { rounding.new_table(agreed) returned table }
+
+claim before report.comparison(agreed, table) {
+  is_what_was_asked(agreed) and is_fair(agreed, table) and every other: Table {
+    if is_fair(agreed, other) { distance(agreed, table) <= distance(agreed, other) }
+  }
+}
+
 claim never uses Stdout except [io.write_stdout, cli.read, cli.report]  // cli prints the help.
+claim never uses Exit except [cli.read]  // So main's result is the exit code, but for the help.
+
+// "No new table" is only said when there's none.
+claim before refusal.explain(agreed, _) { is_what_was_asked(agreed) and is_impossible(agreed) }
+
+claim before io.print_error(text) {
+  any refusal.explain(_, _) returned why { text == "fair-shares: {why}" }
+}
+
+// The terms are the chamber in the file that was named, with the old module's figures for it.
+spec fn is_what_was_asked(terms: Terms) -> Bool {
+  is_from_old_module(terms) and any cli.read<Options>(_, _, _, _, _) returned options {
+    any io.read(path, _) returned text {
+      path == options.file.path() and is_read_from(terms.chamber, text)
+    }
+  }
+}
 
 fn main() -> u8 {
+  // The exit code is 1 just when there's no fair table, and then the reason is given.
+  claim (result == 1) == any Terms.ask_old_module(_) returned agreed { is_impossible(agreed) }
+  claim (result == 1) == io.print_error called
+
+  // If there's a fair table, it's published, once, unless the output can't be written.
+  claim every Terms.ask_old_module(_) returned agreed { is_impossible(agreed) or result is 0 | 3 }
+  claim (result == 0) == io.write_stdout returned _
+  claim (result == 3) == io.write_stdout failed _
+  claim io.write_stdout.calls.size <= 1
+
   options = cli.read<Options>("fair-shares") catch e { return cli.report(e) }
   text = io.read(options.file.path()) catch e { return io.report(2, "fair-shares: {e}") }
   house = Chamber.read(text) catch e { return io.report(2, "fair-shares: {options.file}: {e}") }

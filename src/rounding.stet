@@ -1,6 +1,6 @@
 // Makes the new table. The search proposes it, and a proved check decides.
 import ./chamber { Table }
-import ./rules { distance, is_fair }
+import ./rules { distance, is_fair, is_impossible }
 import ./search
 import ./terms { Terms }
 
@@ -13,9 +13,7 @@ pub fn new_table(terms: Terms) -> Table {
     }
   }
 
-  claim if fails {
-    every other: Table { not is_fair(terms, other) }
-  }
+  claim if fails { is_impossible(terms) }
 
   (table, prices) = search.closest_table(terms) catch obstacle {
     if not obstacle.blocks(terms) { panic("the search gave up without a good reason") }

@@ -9,6 +9,10 @@ pub spec fn is_fair(terms: Terms, table: Table) -> Bool {
   }
 }
 
+pub spec fn is_impossible(terms: Terms) -> Bool {
+  every table: Table { not is_fair(terms, table) }
+}
+
 // The entry is its exact share rounded up or down, and is at least what was promised.
 pub spec fn is_allowed(chamber: Chamber, committee: Int, party: Int, places: Int) -> Bool {
   0 <= committee < chamber.committees.size

@@ -33,7 +33,21 @@ pub table WrongFigures | message: LogLine {
   table                | "its table doesn't add up to the committees' sizes and the agreed totals"
 }
 
+// The totals and the old table are the old module's answer for this chamber's strengths and sizes.
+pub spec fn is_from_old_module(terms: Terms) -> Bool {
+  any OldModule.calculate(strengths, sizes) returned figures {
+    strengths == terms.chamber.parties.map(party => Int(party.strength))
+      and sizes == terms.chamber.committees.map(committee => Int(committee.size))
+      and terms.totals == figures.totals
+      and terms.old_table == figures.table
+  }
+}
+
 pub fn Terms.ask_old_module(take chamber: Chamber) -> Terms {
+  claim if succeeds {
+    identical(result.chamber, old chamber) and is_from_old_module(result)
+  }
+
   strengths = chamber.parties.map(party => Int(party.strength))
   sizes = chamber.committees.map(committee => Int(committee.size))
   figures = OldModule.calculate(strengths, sizes)
