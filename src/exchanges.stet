@@ -16,22 +16,24 @@ pub spec fn gain(moves: [Move], committee: Int, party: Int) -> Int {
     - moves.count(move => move.committee == committee and move.from == party)
 }
 
+// Making the exchanges turns each entry of one table into the other's.
+pub spec fn lead_to(before: Table, exchanges: [Exchange], after: Table) -> Bool {
+  is_same_shape(before, after) and every c, row in before {
+    every p, places in row {
+      after[c][p] == places + exchanges.sum(exchange => gain(exchange.moves, c, p))
+    }
+  }
+}
+
 // The tables have to have the same totals, by committee and by party.
 pub fn between(before: Table, after: Table) -> List<Exchange> {
   require before.size == after.size
-  claim every c, row in before {
-    every p, places in row {
-      after[c][p] == places + result.sum(exchange => gain(exchange.moves, c, p))
-    }
-  }
+  claim lead_to(before, result, after)
+  claim result.is_empty() == (before == after)
 
   var table = copy before, exchanges = List<Exchange>()
   while table != after {
-    invariant every c, row in before {
-      every p, places in row {
-        table[c][p] == places + exchanges.sum(exchange => gain(exchange.moves, c, p))
-      }
-    }
+    invariant lead_to(before, exchanges, table)
 
     exchange = next_exchange(table, after)
     apply(edit table, exchange.moves)

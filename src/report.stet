@@ -1,12 +1,29 @@
 // Lays out the tables for the whip's office to read.
 import unicode
-import ./chamber { Table }
-import ./exchanges { Exchange }
+import ./chamber { Chamber, Table }
+import ./exchanges { Exchange, lead_to }
+import ./report_rules { shows_exchanges, shows_moves }
 import ./terms { Terms }
 
 type Thousandths = Decimal(3)
 
+const no_exchanges = "No exchanges: the tables are the same.\n"
+
 pub fn comparison(terms: Terms, new_table: Table) -> Text {
+  // Each table is under its own title, and the exchanges are those from the old one to the new.
+  claim any exchanges.between(_, _) returned steps {
+    lead_to(terms.old_table, steps, new_table)
+      and steps.is_empty() == (terms.old_table == new_table)
+      and result
+        == shares_section(terms)
+          + "\n"
+          + table_section(terms, "Old table", terms.old_table)
+          + "\n"
+          + table_section(terms, "New table", new_table)
+          + "\n"
+          + exchanges_section(terms, steps)
+  }
+
   sections = [
     shares_section(terms),
     table_section(terms, "Old table", terms.old_table),
@@ -54,19 +71,42 @@ fn table_section(terms: Terms, title: Str, table: Table) -> Text {
 }
 
 fn exchanges_section(terms: Terms, steps: [Exchange]) -> Text {
-  if steps.is_empty() { return "No exchanges: the tables are the same.\n" }
-
-  parties = terms.chamber.parties
-  var rows: List<List<Text>> = [["Exchange", "One place on", "Goes from", "To"]]
-  for number, exchange in steps {
-    for position, move in exchange.moves {
-      label = if position == 0 { "{number + 1}" } else { "" }
-      committee = terms.chamber.committees[move.committee]
-      rows.push([label, committee.name, parties[move.from].name, parties[move.to].name])
+  claim if steps.is_empty() {
+    result == no_exchanges
+  } else {
+    any unicode.format_table(rows, _) returned text {
+      result == text and shows_exchanges(rows, terms.chamber, steps)
     }
   }
 
+  if steps.is_empty() { return no_exchanges }
+
+  var rows: List<List<Text>> = [["Exchange", "One place on", "Goes from", "To"]]
+  for at, exchange in steps {
+    invariant shows_exchanges(rows, terms.chamber, steps[..at])
+
+    rows.append(move_lines(terms.chamber, at + 1, exchange))
+  }
+
   unicode.format_table(rows, [])
+}
+
+fn move_lines(chamber: Chamber, number: Int, exchange: Exchange) -> List<List<Text>> {
+  claim shows_moves(result, chamber, number, exchange.moves)
+
+  var rows = List<List<Text>>()
+  for position, move in exchange.moves {
+    label = if position == 0 { "{number}" } else { "" }
+    committee = chamber.committees[move.committee]
+    rows.push([
+      label,
+      committee.name,
+      chamber.parties[move.from].name,
+      chamber.parties[move.to].name,
+    ])
+  }
+
+  rows
 }
 
 table Mark       | sign: Str | meaning: Str {
