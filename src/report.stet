@@ -2,14 +2,20 @@
 import unicode
 import ./chamber { Chamber, Table }
 import ./exchanges { Exchange, lead_to }
-import ./report_rules { shows_exchanges, shows_moves }
-import ./terms { Terms }
+import ./report_rules {
+  as_entry, as_places, has_ends, party_distance, shows_distances, shows_entries, shows_exchanges,
+  shows_heading, shows_moves, shows_shares, shows_shares_of, shows_table, shows_totals,
+}
+import ./rules { error, row_distance }
+import ./terms { Terms, adds_up, has_shape }
 
 type Thousandths = Decimal(3)
 
 const no_exchanges = "No exchanges: the tables are the same.\n"
 
 pub fn comparison(terms: Terms, new_table: Table) -> Text {
+  proved require adds_up(terms.chamber, terms.totals, new_table)
+
   // Each table is under its own title, and the exchanges are those from the old one to the new.
   claim any exchanges.between(_, _) returned steps {
     lead_to(terms.old_table, steps, new_table)
@@ -34,32 +40,57 @@ pub fn comparison(terms: Terms, new_table: Table) -> Text {
 }
 
 fn shares_section(terms: Terms) -> Text {
+  claim any unicode.format_table(rows, _) returned text {
+    result == text and shows_shares(rows, terms)
+  }
+
   var rows: List<List<Text>> = [heading(terms, "Exact shares")]
   for c, committee in terms.chamber.committees {
+    invariant rows.size == c + 1 and shows_heading(rows[0], terms.chamber, "Exact shares")
+    invariant every done, listed in terms.chamber.committees[..c] {
+      shows_shares_of(rows[done + 1], terms.chamber, listed.size)
+        and has_ends(rows[done + 1], terms.chamber, listed.name, signed_decimal(listed.size))
+    }
+
     cells = terms.shares[c].map(share => in_places(terms, share))
     rows.push(line(committee.name, cells, "{committee.size}"))
   }
 
-  sums = column_sums(terms, terms.shares)
-  rows.push(line("Total", sums.map(sum => in_places(terms, sum)), "{terms.totals.sum()}"))
-  rows.push(counts_line("Agreed total", terms.totals))
+  rows.push(exact_totals_line(terms))
+  rows.push(totals_line(terms, "Agreed total"))
   aligned(rows)
 }
 
-fn table_section(terms: Terms, title: Str, table: Table) -> Text {
-  var rows: List<List<Text>> = [heading(terms, title)], used_marks = Set<Mark>()
-  for c, committee in terms.chamber.committees {
-    var cells = List<Text>()
-    for p, places in table[c] {
-      marks = Mark.all.filter(mark => mark.applies(terms, c, p, places))
-      used_marks.extend(marks)
-      cells.push("{marks.map(mark => mark.sign).join("")}{places}")
-    }
+fn exact_totals_line(terms: Terms) -> List<Text> {
+  claim has_ends(result, terms.chamber, "Total", signed_decimal(terms.totals.sum()))
+  claim shows_shares_of(
+    result,
+    terms.chamber,
+    terms.chamber.committees.sum(committee => committee.size),
+  )
 
-    rows.push(line(committee.name, cells, "{table[c].sum()}"))
+  places = terms.chamber.committees.sum(committee => Int(committee.size))
+  cells = terms.chamber.parties.map(party => in_places(terms, places * party.strength))
+  line("Total", cells, "{terms.totals.sum()}")
+}
+
+fn table_section(terms: Terms, title: Str, table: Table) -> Text {
+  proved require adds_up(terms.chamber, terms.totals, table)
+  claim any unicode.format_table(rows, _) returned text {
+    result.starts_with(text) and shows_table(rows, terms, title, table)
   }
 
-  rows.push(counts_line("Total", column_sums(terms, table)))
+  var rows: List<List<Text>> = [heading(terms, title)], used_marks = Set<Mark>()
+  for c, entries in table {
+    invariant rows.size == c + 1 and shows_heading(rows[0], terms.chamber, title)
+    invariant every done in 0..c {
+      shows_entries(rows[done + 1], terms.chamber, done, table[done])
+    }
+
+    rows.push(entries_line(terms, c, entries, edit used_marks))
+  }
+
+  rows.push(totals_line(terms, "Total"))
   rows.push(distance_line(terms, table))
 
   var text = aligned(rows)
@@ -68,6 +99,31 @@ fn table_section(terms: Terms, title: Str, table: Table) -> Text {
   }
 
   text
+}
+
+fn entries_line(terms: Terms, c: Int, entries: [Int], edit used_marks: Set<Mark>) -> List<Text> {
+  proved require 0 <= c < terms.chamber.committees.size, entries.size == terms.chamber.parties.size
+  proved require entries.sum() == terms.chamber.committees[c].size
+  claim shows_entries(result, terms.chamber, c, entries)
+
+  var cells = List<Text>()
+  for p, places in entries {
+    invariant cells.size == p and every done in 0..p {
+      cells[done].bytes == as_entry(terms.chamber, c, done, entries[done])
+    }
+
+    cells.push(entry(terms, c, p, places, edit used_marks))
+  }
+
+  line(terms.chamber.committees[c].name, cells, "{entries.sum()}")
+}
+
+fn entry(terms: Terms, c: Int, p: Int, places: Int, edit used_marks: Set<Mark>) -> Text {
+  claim result.bytes == as_entry(terms.chamber, c, p, places)
+
+  marks = Mark.all.filter(mark => mark.applies(terms, c, p, places))
+  used_marks.extend(marks)
+  "{marks.map(mark => mark.sign).join("")}{places}"
 }
 
 fn exchanges_section(terms: Terms, steps: [Exchange]) -> Text {
@@ -123,32 +179,53 @@ fn Mark.applies(self, terms: Terms, c: Int, p: Int, places: Int) -> Bool {
 
 // Each party's distance from its exact shares, and then the whole table's.
 fn distance_line(terms: Terms, table: Table) -> List<Text> {
+  proved require has_shape(terms.chamber, table)
+  claim shows_distances(result, terms, table)
+
   var distances = List.filled(terms.totals.size, 0)
   for c, row in table {
-    for p, places in row { distances[p] += terms.gap(c, p, places) }
+    invariant distances.size == terms.totals.size
+    invariant every p, sum in distances { sum == party_distance(terms.chamber, table, p, c) }
+    invariant distances.sum()
+      == range_list(0, c).sum(done => row_distance(terms.chamber, done, table[done]))
+
+    spec before = distances.sum()
+    for p, places in row {
+      invariant distances.size == terms.totals.size
+      invariant every party, sum in distances {
+        sum == party_distance(terms.chamber, table, party, if party < p { c + 1 } else { c })
+      }
+
+      invariant distances.sum()
+        == before + range_list(0, p).sum(done => error(terms.chamber, c, done, row[done]))
+
+      distances[p] += terms.gap(c, p, places)
+    }
   }
 
-  cells = distances.map(distance => in_places(terms, distance))
+  cells = distances.map(sum => in_places(terms, sum))
   line("Distance", cells, in_places(terms, distances.sum()))
-}
-
-fn column_sums(terms: Terms, table: Table) -> List<Int> {
-  List.filled_by(terms.totals.size, p => table.sum(row => row[p]))
 }
 
 // Writes an amount that's in the units of `terms.shares` as a number of places.
 fn in_places(terms: Terms, amount: Int) -> Text {
+  claim if amount >= 0 { result.bytes == as_places(terms.chamber, amount) }
+
   places = Thousandths.from_ratio(amount, terms.chamber.total_strength, :half_up)
     else panic("no amount is more than twice the number of places")
   places.text()
 }
 
 fn heading(terms: Terms, title: Str) -> List<Text> {
+  claim shows_heading(result, terms.chamber, title)
+
   line(title, terms.chamber.parties.map(party => party.name), "All")
 }
 
-fn counts_line(label: Str, counts: [Int]) -> List<Text> {
-  line(label, counts.map(count => "{count}"), "{counts.sum()}")
+fn totals_line(terms: Terms, label: Str) -> List<Text> {
+  claim shows_totals(result, terms, label)
+
+  line(label, terms.totals.map(total => "{total}"), "{terms.totals.sum()}")
 }
 
 fn line(label: Str, cells: [Text], all: Str) -> List<Text> {
