@@ -71,6 +71,19 @@ test "impossible promises end with 1, and no table" with scenarios {
   })
 }
 
+test "impossible totals end with 1, and no table, and a promise isn't blamed" with scenarios {
+  with_input(listing([3, 3, 2, 2, 2], [4, 6], [(0, 2, 1)]), () => {
+    expect run_command("in.json") == CommandResult {
+      exit_code: 1,
+      stderr: """
+        fair-shares: no new table: the agreed totals can't be met, even with no promises
+        A and B together would hold at least 5 places, against 4 agreed.
+
+        """,
+    }
+  })
+}
+
 // Stands in for a Python module that raises an exception, or else returns nothing useful.
 type BrokenModule { raises: Bool }
 

@@ -7,11 +7,41 @@ pub data Case { strengths: List<Int>, sizes: List<Int>, promises: List<(Int, Int
 // be rounded up, since those are the ones that conflict.
 pub fn random_case(seed: Int) -> Case {
   var rng = random.new(u64(seed))
-  var strengths = List<Int>(), sizes = List<Int>(), promises = List<(Int, Int, Int)>()
+  var strengths = List<Int>(), sizes = List<Int>()
   for _ in 0..2 + rng.below(4) { strengths.push(rng.below(12)) }
   strengths[0] += 1
   for _ in 0..1 + rng.below(4) { sizes.push(rng.below(13)) }
+  with_random_promises(strengths, sizes, edit rng)
+}
 
+// The strengths and sizes of chambers where the old module's own totals can't be met. Drawn ones
+// are hardly ever like that, so these come from trying every chamber of five parties with strengths
+// up to 10, and two committees of up to 12.
+const unlucky_chambers: List<([Int; 5], [Int; 2])> = [
+  ([3, 3, 2, 2, 2], [4, 6]),
+  ([4, 4, 4, 3, 3], [6, 9]),
+  ([5, 5, 4, 4, 2], [8, 10]),
+  ([5, 5, 5, 3, 3], [4, 7]),
+  ([6, 5, 5, 2, 2], [4, 10]),
+  ([6, 6, 1, 1, 1], [1, 5]),
+  ([7, 7, 6, 2, 2], [7, 12]),
+  ([8, 3, 3, 2, 2], [6, 9]),
+  ([9, 6, 5, 5, 5], [10, 12]),
+  ([9, 8, 3, 2, 2], [8, 12]),
+  ([10, 4, 4, 3, 3], [8, 12]),
+  ([10, 10, 7, 7, 1], [5, 7]),
+]
+
+pub fn unlucky_case(seed: Int) -> Case {
+  var rng = random.new(u64(seed))
+  (listed, sizes) = unlucky_chambers[seed % unlucky_chambers.size]
+  var strengths = copy listed[..]
+  rng.shuffle(edit strengths)
+  with_random_promises(strengths, sizes, edit rng)
+}
+
+fn with_random_promises(strengths: [Int], sizes: [Int], edit rng: random.Rng) -> Case {
+  var promises = List<(Int, Int, Int)>()
   rarity = 3 + rng.below(12)
   for c, size in sizes {
     for p, strength in strengths {
@@ -22,6 +52,19 @@ pub fn random_case(seed: Int) -> Case {
   }
 
   Case { strengths, sizes, promises }
+}
+
+// A table that another old module might give. Its shares are rounded down, and the places that are
+// left go to anyone, so its totals are often impossible.
+pub fn Case.careless_table(self, seed: Int) -> List<List<Int>> {
+  var rng = random.new(u64(seed)), table = List<List<Int>>()
+  for size in @sizes {
+    var row = @strengths.map(strength => size * strength / @strengths.sum())
+    for _ in row.sum()..size { row[rng.below(row.size)] += 1 }
+    table.push(row)
+  }
+
+  table
 }
 
 pub fn Case.fair_tables(self, totals: [Int]) -> List<List<List<Int>>> {

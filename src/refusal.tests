@@ -1,6 +1,6 @@
 import ./chamber { Chamber }
 import ./model
-import ./samples { listing, terms_of }
+import ./samples { Source, draw, listing, terms_of }
 
 // Returns no lines if there's a new table.
 fn refusal_lines(terms: Terms) -> List<Text> {
@@ -74,4 +74,28 @@ test "the promises that are blamed are impossible without the others" {
   }
 
   expect tried > 200
+}
+
+const blames_totals = "no new table: the agreed totals can't be met, even with no promises"
+const blames_promises = "no new table: the promised places can't all be kept"
+
+test "the totals are blamed just when giving up every promise wouldn't help" {
+  (source, seeds, least_totals, least_promises) =
+    each((Source.unlucky, 240, 240, 0), (Source.careless_module, 2000, 400, 150))
+  var totals_blamed = 0, promises_blamed = 0
+  for seed in 0..seeds {
+    (case, terms) = draw(source, seed)
+    headline = refusal_lines(terms).first()
+    if model.Case { ..case, promises: [] }.fair_tables(terms.totals).is_empty() {
+      expect headline == blames_totals
+      totals_blamed += 1
+    } else if case.fair_tables(terms.totals).is_empty() {
+      expect headline == blames_promises
+      promises_blamed += 1
+    } else {
+      expect headline is none
+    }
+  }
+
+  expect totals_blamed >= least_totals and promises_blamed >= least_promises
 }

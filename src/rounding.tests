@@ -1,6 +1,5 @@
-import ./model
 import ./obstacle { Obstacle }
-import ./samples { terms_of }
+import ./samples { Source, draw, terms_of }
 
 test "a small party's places are spread out, and not patched into the last committee" {
   table = new_table(terms_of([9, 1], [4, 4, 4, 4, 4]))
@@ -31,10 +30,10 @@ test "the largest numbers are exact" {
 }
 
 test "the table is the best of all the fair tables, and is only refused if there are none" {
+  source = each(Source.ordinary, :careless_module)
   var refused = 0, changed = 0
   for seed in 0..3000 {
-    case = model.random_case(seed)
-    terms = terms_of(case.strengths, case.sizes, case.promises)
+    (case, terms) = draw(source, seed)
     fair = case.fair_tables(terms.totals)
     if fair.is_empty() {
       expect new_table(terms) fails Obstacle(_)

@@ -1,5 +1,7 @@
 // Builds chambers for tests. The parties are A, B, C and so on, and the committees C1, C2, C3.
 import ./chamber { Chamber }
+import ./model { Case }
+import ./old_module { Figures, OldModule }
 import ./terms { Terms }
 
 pub fn party_name(party: Int) -> Text { "{Char(u8(65 + party))}" }
@@ -29,4 +31,23 @@ pub fn listing(strengths: [Int], sizes: [Int], promises: [(Int, Int, Int)] = [])
 // The figures come from the real Python module.
 pub fn terms_of(strengths: [Int], sizes: [Int], promises: [(Int, Int, Int)] = []) -> Terms {
   Terms.ask_old_module(Chamber.read(listing(strengths, sizes, promises)))
+}
+
+// Where a drawn chamber comes from, and who agrees its totals.
+pub type Source = ordinary | unlucky | careless_module
+
+pub fn draw(source: Source, seed: Int) -> (Case, Terms) {
+  case = if source is :unlucky { model.unlucky_case(seed) } else { model.random_case(seed) }
+  if source is not :careless_module {
+    return (case, terms_of(case.strengths, case.sizes, case.promises))
+  }
+
+  table = case.careless_table(seed)
+  figures = Figures {
+    shares: OldModule.calculate(case.strengths, case.sizes).shares,
+    totals: List.filled_by(case.strengths.size, p => table.sum(row => row[p])),
+    table,
+  }
+
+  (case, Terms.check(Chamber.read(listing(case.strengths, case.sizes, case.promises)), figures))
 }
