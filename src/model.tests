@@ -100,7 +100,30 @@ fn Case.fair_rows(self, c: Int) -> List<List<Int>> {
   rows.filter(row => row.sum() == @sizes[c])
 }
 
-fn Case.error(self, c: Int, p: Int, places: Int) -> Int {
+// The fewest and the most places that some parties can hold together, on committees that are filled
+// fairly one by one. It's none if there's a committee that can't be.
+pub fn Case.range_held(self, parties: [Int]) -> (Int, Int)? {
+  var fewest = 0, most = 0
+  for c in 0..@sizes.size {
+    held = @fair_rows(c).map(row => parties.sum(p => row[p]))
+    fewest += try held.min()
+    most += try held.max()
+  }
+
+  (fewest, most)
+}
+
+// The fewest and the most places that are the share, rounded up or down.
+pub fn Case.roundings(self, c: Int, p: Int) -> (Int, Int) {
+  near = List.filled_by(@sizes[c] + 1, n => n).filter(n => @error(c, p, n) < @strengths.sum())
+  (near[0], near[near.size - 1])
+}
+
+pub fn Case.promised(self, c: Int, p: Int) -> Int {
+  @promises.sum(((on, to, places)) => if on == c and to == p { places } else { 0 })
+}
+
+pub fn Case.error(self, c: Int, p: Int, places: Int) -> Int {
   (places * @strengths.sum() - @sizes[c] * @strengths[p]).abs()
 }
 

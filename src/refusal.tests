@@ -1,6 +1,6 @@
 import ./chamber { Chamber }
 import ./model
-import ./samples { Source, draw, listing, terms_of }
+import ./samples { Source, draw, listing, party_name, terms_of }
 
 // Returns no lines if there's a new table.
 fn refusal_lines(terms: Terms) -> List<Text> {
@@ -78,6 +78,88 @@ test "the promises that are blamed are impossible without the others" {
 
 const blames_totals = "no new table: the agreed totals can't be met, even with no promises"
 const blames_promises = "no new table: the promised places can't all be kept"
+
+fn in_words(places: Int) -> Text {
+  if places == 1 { "1 place" } else { "{places} places" }
+}
+
+// Every true sentence that could be given as the reason, with figures from the slow model.
+fn true_reasons(case: model.Case, totals: [Int]) -> List<Text> {
+  var reasons = List<Text>()
+  for c, size in case.sizes {
+    var owed = 0
+    for p in 0..totals.size {
+      (down, up) = case.roundings(c, p)
+      owed += max(down, case.promised(c, p))
+      if case.promised(c, p) > up {
+        reasons.push("{party_name(p)}'s share of C{c + 1}, rounded up, is only {in_words(up)}.")
+      }
+    }
+
+    if owed > size {
+      reasons.push(
+        "C{c + 1} has {in_words(size)}, but its promises and its other shares, rounded down, "
+          + "come to {owed}."
+      )
+    }
+  }
+
+  for bits in 1..1 << totals.size {
+    group = List.filled_by(totals.size, p => p).filter(p => (bits >> p) % 2 == 1)
+    (fewest, most) = case.range_held(group) else break
+    total = group.sum(p => totals[p])
+    named = group.map(p => party_name(p))
+    who = if named.size == 1 {
+      named[0]
+    } else {
+      "{named[..named.size - 1].join(", ")} and {named[named.size - 1]} together"
+    }
+
+    if fewest > total {
+      reasons.push("{who} would hold at least {in_words(fewest)}, against {total} agreed.")
+    }
+
+    if most < total {
+      reasons.push("{who} could hold at most {in_words(most)}, against {total} agreed.")
+    }
+  }
+
+  reasons
+}
+
+test "a refusal's names and figures are exact, and follow from just the promises that it lists" {
+  var reasons = List<Text>()
+  for source in Source.all {
+    for seed in 0..if source is :unlucky { 60 } else { 1000 } {
+      (case, terms) = draw(source, seed)
+      lines = refusal_lines(terms)
+      if lines.is_empty() { continue }
+
+      listed = case.promises.filter(((c, p, places)) => {
+        lines.has("  {in_words(places)} for {party_name(p)} on C{c + 1}")
+      })
+
+      if lines[0] == blames_totals {
+        expect lines.size == 2
+      } else {
+        expect lines[2] == "It follows from these promises:"
+        expect listed.size > 0 and lines.size == 3 + listed.size
+      }
+
+      expect true_reasons(model.Case { ..case, promises: listed }, terms.totals).has(lines[1])
+      reasons.push(lines[1])
+    }
+  }
+
+  for words in ["is only", "come to", "at least", "at most", "together would", "together could"] {
+    expect reasons.count(reason => reason.contains(words)) >= 20
+  }
+}
+
+test "a long list of parties is named with commas" {
+  terms = terms_of([1, 1, 1, 1, 1, 1], [3], [])
+  expect names(terms, p => p % 2 == 0) == "A, C and E together"
+}
 
 test "the totals are blamed just when giving up every promise wouldn't help" {
   (source, seeds, least_totals, least_promises) =
