@@ -1,22 +1,30 @@
 // Tells the whip's office why there's no new table.
 import printf
+import ./chamber { Table }
 import ./obstacle { Obstacle, fewest_held, group_total, places_owed }
 import ./rounding
+import ./rules { is_fair, is_rounding }
 import ./terms { Terms }
+
+const blames_totals = "no new table: the agreed totals can't be met, even with no promises"
+const blames_promises = "no new table: the promised places can't all be kept"
 
 pub fn explain(terms: Terms, obstacle: Obstacle) -> Text {
   // Giving up promises would be no use if the totals were impossible by themselves.
-  unpromised = terms.without_promises()
-  _ = rounding.new_table(unpromised) catch deeper {
-    return "no new table: the agreed totals can't be met, even with no promises\n"
-      + printf.replace_control_chars(reason(unpromised, deeper))
+  claim if any table: Table { is_rounding(terms, table) } {
+    result.starts_with(blames_promises)
+  } else {
+    result.starts_with(blames_totals)
   }
 
-  var lines: List<Text> = [
-    "no new table: the promised places can't all be kept",
-    reason(terms, obstacle),
-    "It follows from these promises:",
-  ]
+  unpromised = terms.without_promises()
+  prove every table: Table { is_fair(unpromised, table) == is_rounding(terms, table) }
+
+  _ = rounding.new_table(unpromised) catch deeper {
+    return "{blames_totals}\n" + printf.replace_control_chars(reason(unpromised, deeper))
+  }
+
+  var lines: List<Text> = [reason(terms, obstacle), "It follows from these promises:"]
   for (c, p) in obstacle.promises(terms) {
     places = terms.chamber.promised[c][p].with_noun("place")
     lines.push(
@@ -24,7 +32,7 @@ pub fn explain(terms: Terms, obstacle: Obstacle) -> Text {
     )
   }
 
-  lines.map(line => printf.replace_control_chars(line)).join("\n")
+  "{blames_promises}\n" + lines.map(line => printf.replace_control_chars(line)).join("\n")
 }
 
 fn reason(terms: Terms, obstacle: Obstacle) -> Text {

@@ -76,9 +76,6 @@ test "the promises that are blamed are impossible without the others" {
   expect tried > 200
 }
 
-const blames_totals = "no new table: the agreed totals can't be met, even with no promises"
-const blames_promises = "no new table: the promised places can't all be kept"
-
 fn in_words(places: Int) -> Text {
   if places == 1 { "1 place" } else { "{places} places" }
 }

@@ -13,6 +13,15 @@ pub spec fn is_impossible(terms: Terms) -> Bool {
   every table: Table { not is_fair(terms, table) }
 }
 
+// The table would be fair if nothing had been promised.
+pub spec fn is_rounding(terms: Terms, table: Table) -> Bool {
+  adds_up(terms.chamber, terms.totals, table) and every c, row in table {
+    every p, places in row {
+      error(terms.chamber, c, p, places) < terms.chamber.total_strength
+    }
+  }
+}
+
 // The entry is its exact share rounded up or down, and is at least what was promised.
 pub spec fn is_allowed(chamber: Chamber, committee: Int, party: Int, places: Int) -> Bool {
   0 <= committee < chamber.committees.size
