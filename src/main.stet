@@ -6,6 +6,7 @@ import cli
 import glue
 import io
 import ./chamber { Chamber, Table, is_read_from }
+import ./obstacle { Obstacle }
 import ./refusal
 import ./report
 import ./rounding
@@ -41,6 +42,10 @@ claim before refusal.explain(agreed, _) { is_what_was_asked(agreed) and is_impos
 claim before io.print_error(text) {
   any refusal.explain(_, _) returned why { text == "fair-shares: {why}" }
 }
+
+// A refusal's reason and its promises are those of an obstacle that has been checked.
+claim before refusal.reason(terms, found) { Obstacle.blocks(found, terms) returned true }
+claim before Obstacle.promises(found, terms) { Obstacle.blocks(found, terms) returned true }
 
 // The terms are the chamber in the file that was named, with the old module's figures for it.
 spec fn is_what_was_asked(terms: Terms) -> Bool {

@@ -1,6 +1,6 @@
 // The reasons why there can be no fair table, and the proof that each one is enough.
 import ./chamber { Table }
-import ./rules { is_fair, least }
+import ./rules { fills_committees, is_fair, is_rounded, is_rounding, least }
 import ./terms { Terms }
 
 pub type Obstacle =
@@ -40,17 +40,26 @@ pub fn Obstacle.blocks(self, terms: Terms) -> Bool {
   }
 }
 
+// The bounds below are claimed of more than fair tables. They're only printed when there's no fair
+// table, and then any figure would be a bound on those.
+
 // The fewest places that a committee can give out.
 pub fn places_owed(terms: Terms, committee: Int) -> Int {
   require 0 <= committee < terms.chamber.committees.size
-  claim every table: Table {
-    if is_fair(terms, table) { result <= table[committee].sum() }
+  claim every row: List<Int> {
+    if is_rounded(terms.chamber, committee, row)
+        and every p in 0..row.size { keeps(terms, committee, p, row) } {
+      result <= row.sum()
+    }
   }
 
   var owed = 0
   for p in 0..terms.totals.size {
-    invariant every table: Table {
-      if is_fair(terms, table) { owed <= table[committee][..p].sum() }
+    invariant every row: List<Int> {
+      if is_rounded(terms.chamber, committee, row)
+          and every done in 0..p { keeps(terms, committee, done, row) } {
+        owed <= row[..p].sum()
+      }
     }
 
     owed += least(terms, committee, p)
@@ -73,7 +82,9 @@ pub fn group_total(terms: Terms, is_member: [Bool]) -> Int {
 // The fewest places that a group can hold on all the committees together.
 pub fn fewest_held(terms: Terms, is_member: [Bool]) -> Int {
   claim every table: Table {
-    if is_fair(terms, table) {
+    if fills_committees(terms.chamber, table) and every c, row in table {
+      not rests_on_promises(terms, is_member, c) or keeps_for_group(terms, is_member, c, row)
+    } {
       result <= table.sum(row => group_places(is_member, row, terms.totals.size))
     }
   }
@@ -81,7 +92,10 @@ pub fn fewest_held(terms: Terms, is_member: [Bool]) -> Int {
   var held = 0
   for c in 0..terms.chamber.committees.size {
     invariant every table: Table {
-      if is_fair(terms, table) {
+      if fills_committees(terms.chamber, table) and every done in 0..c {
+        not rests_on_promises(terms, is_member, done)
+          or keeps_for_group(terms, is_member, done, table[done])
+      } {
         held <= table[..c].sum(row => group_places(is_member, row, terms.totals.size))
       }
     }
@@ -97,25 +111,29 @@ pub fn fewest_held(terms: Terms, is_member: [Bool]) -> Int {
 // other party's share is rounded up.
 fn lower_bounds(terms: Terms, is_member: [Bool], committee: Int) -> (Int, Int) {
   require 0 <= committee < terms.chamber.committees.size
-  claim every table: Table {
-    if is_fair(terms, table) {
-      max(result.0, result.1) <= group_places(is_member, table[committee], terms.totals.size)
+  claim every row: List<Int> {
+    if is_rounded(terms.chamber, committee, row)
+        and row.sum() == terms.chamber.committees[committee].size {
+      held = group_places(is_member, row, terms.totals.size)
+      result.1 <= held
+        and (result.0 <= held or not keeps_for_group(terms, is_member, committee, row))
     }
   }
 
+  spec size = terms.chamber.committees[committee].size
   var owed = 0, left_over: Int = terms.chamber.committees[committee].size
   for p in 0..terms.totals.size {
-    invariant every table: Table {
-      if is_fair(terms, table) {
-        row = table[committee]
+    invariant every row: List<Int> {
+      if is_rounded(terms.chamber, committee, row) {
         held = group_places(is_member, row, p)
-        owed <= held and left_over <= held + row.sum() - row[..p].sum()
+        left_over <= held + size - row[..p].sum()
+          and (owed <= held or not keeps_for_group(terms, is_member, committee, row))
       }
     }
 
-    prove every table: Table {
-      if is_fair(terms, table) {
-        least(terms, committee, p) <= table[committee][p] <= terms.rounded_up(committee, p)
+    prove every row: List<Int> {
+      if is_rounded(terms.chamber, committee, row) {
+        terms.rounded_down(committee, p) <= row[p] <= terms.rounded_up(committee, p)
       }
     }
 
@@ -129,21 +147,127 @@ fn lower_bounds(terms: Terms, is_member: [Bool], committee: Int) -> (Int, Int) {
   (owed, left_over)
 }
 
+fn rests_on_promises(terms: Terms, is_member: [Bool], committee: Int) -> Bool {
+  (owed, left_over) = lower_bounds(terms, is_member, committee)
+  owed > left_over
+}
+
 // The promises that the obstacle rests on, each as a committee and a party.
 pub fn Obstacle.promises(self, terms: Terms) -> List<(Int, Int)> {
-  var entries = List<(Int, Int)>()
-  match self {
-    :promise_too_large(c, p) => entries.push((c, p))
-    :committee_too_small(c) => for p in 0..terms.totals.size { entries.push((c, p)) }
-    :group_over_total(is_member) => for c in 0..terms.chamber.committees.size {
-      (owed, left_over) = lower_bounds(terms, is_member, c)
-      for p in 0..terms.totals.size {
-        if is_member[p] and owed > left_over { entries.push((c, p)) }
-      }
+  // They can't all be kept, even if every other promise is given up.
+  claim if @blocks(terms) returns true {
+    every table: Table {
+      not (is_rounding(terms, table) and keeps_all(terms, result, table))
     }
   }
 
-  entries.filter(((c, p)) => terms.chamber.promised[c][p] > terms.rounded_down(c, p))
+  match self {
+    :promise_too_large(c, p) => {
+      entries: List<(Int, Int)> = [(c, p)]
+      prove every table: Table {
+        if is_rounding(terms, table) and keeps_all(terms, entries, table) {
+          keeps(terms, c, p, table[c])
+        }
+      } by {
+        prove entries[0].0 == c and entries[0].1 == p
+      }
+
+      entries
+    }
+    :committee_too_small(c) => {
+      entries = binding_promises(terms, c, List.filled(terms.totals.size, true))
+      prove every table: Table {
+        if is_rounding(terms, table) and keeps_all(terms, entries, table) {
+          is_rounded(terms.chamber, c, table[c])
+            and every p in 0..table[c].size { keeps(terms, c, p, table[c]) }
+        }
+      }
+
+      entries
+    }
+    :group_over_total(is_member) => group_promises(terms, is_member)
+  }
+}
+
+fn group_promises(terms: Terms, is_member: [Bool]) -> List<(Int, Int)> {
+  claim if fewest_held(terms, is_member) returns held
+      and held > group_places(is_member, terms.totals, terms.totals.size) {
+    every table: Table {
+      not (is_rounding(terms, table) and keeps_all(terms, result, table))
+    }
+  }
+
+  var entries = List<(Int, Int)>()
+  for c in 0..terms.chamber.committees.size {
+    invariant every table: Table {
+      if fills_committees(terms.chamber, table) and keeps_all(terms, entries, table) {
+        every done in 0..c {
+          not rests_on_promises(terms, is_member, done)
+            or keeps_for_group(terms, is_member, done, table[done])
+        }
+      }
+    }
+
+    if rests_on_promises(terms, is_member, c) {
+      entries.append(binding_promises(terms, c, is_member))
+    }
+  }
+
+  prove every table: Table {
+    if is_rounding(terms, table) {
+      fills_committees(terms.chamber, table)
+        and table.sum(row => group_places(is_member, row, terms.totals.size))
+          == group_places(is_member, terms.totals, terms.totals.size)
+    }
+  } by {
+    group_adds_up(terms, table, is_member, terms.totals.size)
+  }
+
+  entries
+}
+
+// A group's promises on a committee, apart from those that rounding down would keep anyway.
+fn binding_promises(terms: Terms, c: Int, is_member: [Bool]) -> List<(Int, Int)> {
+  require 0 <= c < terms.chamber.committees.size
+  claim every table: Table {
+    if fills_committees(terms.chamber, table) and keeps_all(terms, result, table) {
+      keeps_for_group(terms, is_member, c, table[c])
+    }
+  }
+
+  var entries = List<(Int, Int)>()
+  for p in 0..terms.totals.size {
+    invariant every table: Table {
+      if fills_committees(terms.chamber, table) and keeps_all(terms, entries, table) {
+        every done in 0..p {
+          is_member.get(done) != true or keeps(terms, c, done, table[c])
+        }
+      }
+    }
+
+    if is_member[p] and terms.chamber.promised[c][p] > terms.rounded_down(c, p) {
+      entries.push((c, p))
+    }
+  }
+
+  entries
+}
+
+// A committee's row gives the party what it was promised there.
+spec fn keeps(terms: Terms, c: Int, p: Int, row: [Int]) -> Bool {
+  terms.chamber.promised.get(c) is some(promised)
+    and 0 <= p < min(row.size, promised.size)
+    and row[p] >= promised[p]
+}
+
+spec fn keeps_for_group(terms: Terms, is_member: [Bool], c: Int, row: [Int]) -> Bool {
+  every p in 0..row.size { is_member.get(p) != true or keeps(terms, c, p, row) }
+}
+
+pub spec fn keeps_all(terms: Terms, entries: [(Int, Int)], table: Table) -> Bool {
+  every entry in entries {
+    table.get(entry.0) is some(row) and keeps(terms, entry.0, entry.1, row)
+  }
 }
 
 // The places in a row that belong to the group's members among the first `count` parties.
@@ -153,9 +277,9 @@ spec fn group_places(is_member: [Bool], row: [Int], count: Int) -> Int {
   group_places(is_member, row, count - 1) + last
 }
 
-// In a fair table, a group's places on all the committees come to its members' totals.
+// If a table adds up, a group's places on all the committees come to its members' totals.
 proof fn group_adds_up(terms: Terms, table: Table, is_member: [Bool], count: Int) {
-  require is_fair(terms, table), 0 <= count <= terms.totals.size
+  require is_rounding(terms, table), 0 <= count <= terms.totals.size
   claim table.sum(row => group_places(is_member, row, count))
     == group_places(is_member, terms.totals, count)
 

@@ -22,6 +22,20 @@ pub spec fn is_rounding(terms: Terms, table: Table) -> Bool {
   }
 }
 
+// Each entry in a committee's row is its exact share, rounded up or down.
+pub spec fn is_rounded(chamber: Chamber, committee: Int, row: [Int]) -> Bool {
+  row.size == chamber.parties.size and every p, places in row {
+    error(chamber, committee, p, places) < chamber.total_strength
+  }
+}
+
+// Every committee is filled with rounded shares, whatever that gives each party in all.
+pub spec fn fills_committees(chamber: Chamber, table: Table) -> Bool {
+  table.size == chamber.committees.size and every c, row in table {
+    is_rounded(chamber, c, row) and row.sum() == chamber.committees[c].size
+  }
+}
+
 // The entry is its exact share rounded up or down, and is at least what was promised.
 pub spec fn is_allowed(chamber: Chamber, committee: Int, party: Int, places: Int) -> Bool {
   0 <= committee < chamber.committees.size
