@@ -2,7 +2,8 @@
 import system { FakeDisk, FakeEnv, FakeLog, FakeStdout }
 import server/scenarios { CommandResult, run_command }
 import ./old_module { OldModule }
-import ./samples { listing }
+import ./model { Case }
+import ./samples { Source, draw, listing, party_name }
 
 // Runs a test's commands on a machine that has this text in the file in.json.
 fn with_input(text: Str, scene: fn()) {
@@ -53,6 +54,119 @@ test "both tables are printed, with their distances and the exchanges" with scen
         """,
     }
   })
+}
+
+// The words on each line of each section.
+fn words_in(output: Str) -> List<List<List<Text>>> {
+  output.split_text("\n\n").map(section => {
+    section.lines().map(line => line.words().map(word => "{word}"))
+  })
+}
+
+fn as_places(case: Case, amount: Int) -> Text {
+  thousandths = (10_000 * amount / case.strengths.sum() + 5) / 10
+  "{thousandths / 1000}.{(thousandths % 1000).zero_pad(3)}"
+}
+
+fn parties_heading(case: Case) -> Text {
+  List.filled_by(case.strengths.size, p => party_name(p)).join(" ") + " All"
+}
+
+fn spaced(numbers: [Int]) -> Text { numbers.map(n => "{n} ").join("") + "{numbers.sum()}" }
+
+fn expected_shares(case: Case, totals: [Int]) -> Text {
+  var text = "Exact shares {parties_heading(case)}\n"
+  for c, size in case.sizes + [case.sizes.sum()] {
+    label = if c < case.sizes.size { "C{c + 1}" } else { "Total" }
+    shares = case.strengths.map(strength => as_places(case, size * strength))
+    text.add("{label} {shares.join(" ")} {size}\n")
+  }
+
+  text + "Agreed total {spaced(totals)}\n"
+}
+
+fn expected_table(case: Case, title: Str, table: Table) -> Text {
+  var text = "{title} {parties_heading(case)}\n", distances = List.filled(case.strengths.size, 0)
+  for c, row in table {
+    text.add("C{c + 1} ")
+    for p, places in row {
+      (down, up) = case.roundings(c, p)
+      if not down <= places <= up { text.add("*") }
+      if places < case.promised(c, p) { text.add("!") }
+      text.add("{places} ")
+      distances[p] += case.error(c, p, places)
+    }
+
+    text.add("{row.sum()}\n")
+  }
+
+  text.add("Total {spaced(List.filled_by(distances.size, p => table.sum(row => row[p])))}\n")
+  cells = (distances + [distances.sum()]).map(amount => as_places(case, amount))
+  text.add("Distance {cells.join(" ")}\n")
+  if text.contains("*") { text.add("* isn't the exact share rounded up or down\n") }
+  if text.contains("!") { text.add("! is fewer places than were promised\n") }
+  text
+}
+
+// Makes the printed exchanges one at a time, as the office would, and returns the table that's
+// left.
+fn after_exchanges(old_table: Table, totals: [Int], lines: [List<Text>]) -> Table {
+  var table = copy old_table, count = 0
+  if lines[0].join(" ") == "No exchanges: the tables are the same." { return table }
+
+  expect lines[0].join(" ") == "Exchange One place on Goes from To" and lines.size > 1
+  for line in lines[1..] {
+    if line.size == 4 {
+      count += 1
+      expect line[0] == "{count}"
+      expect List.filled_by(totals.size, p => table.sum(row => row[p])) == totals
+    }
+
+    [committee, giver, taker] = line.last_items(3) else panic("a move has three words")
+    edit row = table[(committee[1..].to_int() else panic("committees are numbered")) - 1]
+    expect row[giver[0] - 'A'] > 0
+    row[giver[0] - 'A'] -= 1
+    row[taker[0] - 'A'] += 1
+  }
+
+  table
+}
+
+test "the exit code and every printed word agree with the slow model" with scenarios {
+  var outputs = List<Text>()
+  with_input(
+    "",
+    () => for seed in 0..500 {
+      (case, agreed) = draw(if seed < 12 { Source.unlucky } else { :ordinary }, seed)
+      scenarios.write_file("in.json", listing(case.strengths, case.sizes, case.promises))
+      CommandResult { exit_code, stdout, stderr } = run_command("in.json")
+      outputs.push(stdout + stderr)
+
+      fair = case.fair_tables(agreed.totals)
+      if fair.is_empty() {
+        expect exit_code == 1 and stdout == "" and stderr.starts_with("fair-shares: no new table: ")
+        continue
+      }
+
+      printed = words_in(stdout)
+      expect exit_code == 0 and stderr == "" and printed.size == 4
+      table = after_exchanges(agreed.old_table, agreed.totals, printed[3])
+      expect fair.has(table)
+      expect case.score(table, agreed.old_table)
+        == fair.map(other => case.score(other, agreed.old_table)).min()
+
+      expected = [
+        expected_shares(case, agreed.totals),
+        expected_table(case, "Old table", agreed.old_table),
+        expected_table(case, "New table", table),
+      ]
+      expect printed[..3] == words_in(expected.join("\n"))
+    },
+  )
+
+  for words in ["\n* ", "\n! ", "\n2  ", "No exchanges", "agreed totals", "promised places"] {
+    expect outputs.count(output => output.contains(words)) >= 5
+  }
 }
 
 test "impossible promises end with 1, and no table" with scenarios {

@@ -1,4 +1,4 @@
-import ./samples { terms_of }
+import ./samples { listing, terms_of }
 
 test "the shares are shown to three decimal places" {
   expect shares_section(terms_of([2, 1], [3, 4])) == """
@@ -38,4 +38,42 @@ test "a table that hasn't changed has no exchanges" {
   terms = terms_of([2, 1], [3, 4])
   expect comparison(terms, terms.old_table)
     .ends_with("\n\nNo exchanges: the tables are the same.\n")
+}
+
+test "half a thousandth is rounded up, and anything less is rounded down" {
+  expect in_places(terms_of([1, 1999], [1]), 1) == "0.001"
+  expect in_places(terms_of([1, 2000], [1]), 1) == "0.000"
+  expect in_places(terms_of([1, 1999], [1]), 1999) == "1.000"
+}
+
+test "wide names keep the columns in line, and a name can't add a line" {
+  text = listing([2, 1], [4, 4], [(0, 1, 2)])
+    .replace(`"A"`, `"自由民主党"`)
+    .replace(`"C1"`, `"Home\nAffairs"`)
+  terms = Terms.ask_old_module(Chamber.read(text))
+  expect comparison(terms, [[2, 2], [3, 1]]).ends_with("""
+    New table     自由民主党      B    All
+    Home\u{fffd}Affairs           2      2      4
+    C2                     3      1      4
+    Total                  5      3      8
+    Distance           1.000  1.000  2.000
+
+    Exchange  One place on  Goes from   To
+    1         Home\u{fffd}Affairs  自由民主党  B
+              C2            B           自由民主党
+
+    """)
+}
+
+test "a chamber with no committees has a report" {
+  expect comparison(terms_of([1], []), []).starts_with("""
+    Exact shares      A  All
+    Total         0.000    0
+    Agreed total      0    0
+
+    Old table      A    All
+    Total          0      0
+    Distance   0.000  0.000
+
+    """)
 }
