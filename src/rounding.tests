@@ -1,5 +1,7 @@
+import random
 import ./obstacle { Obstacle }
 import ./samples { Source, draw, terms_of }
+import ./model
 
 test "a small party's places are spread out, and not patched into the last committee" {
   table = new_table(terms_of([9, 1], [4, 4, 4, 4, 4]))
@@ -49,4 +51,33 @@ test "the table is the best of all the fair tables, and is only refused if there
   }
 
   expect refused > 300 and changed > 300
+}
+
+// These are too large for the model, but `new_table` panics unless its answer passes the checks.
+test "the search ends with a checked answer on chambers of a real size" (seed: u64) {
+  var rng = random.new(seed), strengths = List<Int>(), sizes = List<Int>()
+  strongest = [3, 300, 50_000_000_000][rng.below(3)]  // Weak parties tie, and strong ones don't.
+  for _ in 0..2 + rng.below(15) { strengths.push(1 + rng.below(strongest)) }
+  for _ in 0..10 + rng.below(50) { sizes.push(rng.below(30)) }
+
+  terms = terms_of(strengths, sizes)
+  table = new_table(terms) catch Obstacle(_) { return }
+
+  // Promising places from a fair table can't make it impossible, or make another one closer.
+  var promises = List<(Int, Int, Int)>()
+  for c, row in table {
+    for p, places in row {
+      if rng.below(4) == 0 { promises.push((c, p, places)) }
+    }
+  }
+
+  case = model.Case { strengths, sizes, promises }
+  again = new_table(terms_of(strengths, sizes, promises))
+  expect case.score(again, terms.old_table) == case.score(table, terms.old_table)
+
+  // Promises to round up are often too many, and then the obstacle has to pass its check.
+  greedy = promises.map(((c, p, _)) => (c, p, terms.rounded_up(c, p)))
+  _ = new_table(
+    terms_of(strengths, sizes, greedy.filter(_ => rng.below(3) == 0))
+  ) catch Obstacle(_) {}
 }

@@ -81,3 +81,24 @@ pub fn check_fair(terms: Terms, table: Table) -> Bool {
 
   true
 }
+
+// What a party could complain of never happens in a fair table.
+pub proof fn no_party_is_cheated(terms: Terms, table: Table, c: Int, p: Int) {
+  require is_fair(terms, table), 0 <= c < table.size, 0 <= p < terms.totals.size
+
+  spec places = table[c][p]
+  spec size = terms.chamber.committees[c].size
+  spec strength = terms.chamber.parties[p].strength
+
+  // It has every place that its strength pays for in full, and no place without any strength.
+  claim every earned in 0..=size {
+    if earned * terms.chamber.total_strength <= size * strength { places >= earned }
+  }
+
+  claim if strength == 0 { places == 0 }
+
+  // A party that's no stronger is never more than one place ahead of it.
+  claim every other, rival in terms.chamber.parties {
+    if rival.strength <= strength { table[c][other] <= places + 1 }
+  }
+}
