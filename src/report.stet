@@ -184,14 +184,12 @@ fn distance_line(terms: Terms, table: Table) -> List<Text> {
 
   var distances = List.filled(terms.totals.size, 0)
   for c, row in table {
-    invariant distances.size == terms.totals.size
     invariant every p, sum in distances { sum == party_distance(terms.chamber, table, p, c) }
     invariant distances.sum()
       == range_list(0, c).sum(done => row_distance(terms.chamber, done, table[done]))
 
     spec before = distances.sum()
     for p, places in row {
-      invariant distances.size == terms.totals.size
       invariant every party, sum in distances {
         sum == party_distance(terms.chamber, table, party, if party < p { c + 1 } else { c })
       }
