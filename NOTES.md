@@ -12,6 +12,10 @@
    the totals, and publishes no new table. Should it propose other totals?
 4. **Is a promise a minimum?** It's read as "at least this many places", so a party that was
    promised 1 place and has a share of 1.8 may get 2.
+5. **Should a majority be protected?** SPEC.md doesn't ask for that, so it isn't. With strengths of
+   51 and 49 on two committees of 9, each party's total is 9, and the weaker one holds 5 places on
+   one of them. Any party can be one place behind a weaker one on a committee, unless a promise
+   prevents it.
 
 ## Rules that must always hold
 1. Every committee is filled exactly.
@@ -23,6 +27,10 @@
 6. No other table that keeps rules 1 to 4 is closer to the exact shares.
 7. The printed exchanges turn the old table into the new one, and none of them changes a party's
    total or a committee's size.
+8. The parties, committees and promises are just those in the file, and the printed tables, marks
+   and distances are those of that chamber.
+9. A refusal blames the totals if they can't be met even with no promises, and otherwise the
+   promises. Its figures are true, and follow from just the promises that it names.
 
 ## Other rules
 - Of equally close tables, the one that moves the fewest places from the old table is chosen. Any

@@ -52,22 +52,46 @@ Sixty committees and a dozen parties take a twentieth of a second. The time grow
 of the table: 2,000 committees and 70 parties take about a minute.
 
 ## How far to trust it
+A table is *fair* if it fills every committee, gives every party its total, has each share rounded
+up or down, and keeps every promise. The proofs say what happens if the command finishes. That it
+finishes, and doesn't panic, is only tested.
+
 **Checked on every run, by checks that are proved to be enough.** If one of them fails, the
-command stops and prints no table.
+command prints no table. It exits with 4 for the first, and panics with 101 for the others.
 - Python's shares are exact, and its table adds up to the committees' sizes and its own totals.
-- The new table fills every committee, gives every party its total, has each share rounded up or
-  down, and keeps every promise.
-- No other table that does so is closer to the exact shares.
+- The new table is fair, and no other fair table is closer to the exact shares.
 - When the command says that no table is possible, there's none.
 
 **Proved.**
-- A report is only printed for a new table that has passed those checks.
-- The exchanges that are found turn the old table into the new one, and none changes a party's
-  total or a committee's size.
+- The chamber that's rounded has the parties and committees in the file that was named. Each of the
+  file's promises is at its own party and committee, and there are no others. The totals and the
+  old table are those that Python returned for that chamber.
+- A report is only printed for a new table that has passed the checks above. Once the file and
+  Python's figures are accepted, the command exits with 1 just when there's no fair table, and then
+  gives a refusal and no report. Otherwise it prints the report once and exits with 0, or with 3 if
+  it can't be written. Nothing else exits with 1.
+- In a fair table, a party has every place that its strength pays for in full, and none if it has
+  no strength. On any committee, a party that's no stronger is at most one place ahead of it.
+- The report's names, shares, entries, marks, totals and distances are those of the chamber and its
+  two tables, with fractions to the nearest thousandth. The proof stops at the cells that are handed
+  to the library that lines up the columns.
+- The report's exchanges turn the old table into the new one, and none changes a party's total or a
+  committee's size. It says "No exchanges" just when the tables are the same.
+- A refusal blames the totals just when they can't be met even with no promises.
+- The promises that are picked for a refusal can't all be kept, even if the others are given up.
+  The fewest places that a committee owes, or that a group must hold, are never overstated. The
+  proof stops before these are put into sentences.
 
-**Only tested.**
+**Only tested.** The model is a slow program that lists every fair table of a small chamber.
 - That the search always ends with an answer that passes the checks, and that it breaks ties in
-  favor of the old table. It's compared with a list of every possible table, on 3,000 small chambers.
-- That the exchanges are always found, and move no place twice.
-- Reading the file, the printed text and distances, and which promises a refusal names.
-- How Python works out the agreed totals and the old table.
+  favor of the old table. It's compared with the model on 3,000 chambers, each with Python's totals
+  and with careless ones, and run on larger chambers too.
+- That the exchanges are always found, can be made in order, and move no place twice.
+- That a good file and good figures are accepted, which files are refused and in what words, and
+  which spellings count as the same name.
+- The lining up of columns, and the notes that explain the marks. The command's exit code and every
+  word of its report are compared with the model on 500 chambers.
+- A refusal's sentences, and that its figures are exact. They're compared with the model for every
+  kind of refusal, including impossible totals.
+- That Python agrees the totals by largest remainder, and how it makes the old table. The command
+  doesn't check that a total is near the party's share of all the places.
