@@ -14,7 +14,7 @@
    promised 1 place and has a share of 1.8 may get 2.
 5. **Should a majority be protected?** SPEC.md doesn't ask for that, so it isn't. With strengths of
    51 and 49 on two committees of 9, each party's total is 9, and the weaker one holds 5 places on
-   one of them. Any party can be one place behind a weaker one on a committee, unless a promise
+   one of them. A party can be one place behind a weaker one on a committee, unless a promise
    prevents it.
 
 ## Rules that must always hold
