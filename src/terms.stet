@@ -33,11 +33,13 @@ pub table WrongFigures | message: LogLine {
   table                | "its table doesn't add up to the committees' sizes and the agreed totals"
 }
 
-// The totals and the old table are the old module's answer for this chamber's strengths and sizes.
+// The shares, the totals and the old table are the old module's answer for this chamber's strengths
+// and sizes.
 pub spec fn is_from_old_module(terms: Terms) -> Bool {
   any OldModule.calculate(strengths, sizes) returned figures {
     strengths == terms.chamber.parties.map(party => Int(party.strength))
       and sizes == terms.chamber.committees.map(committee => Int(committee.size))
+      and has_shares(terms, figures.shares)
       and terms.totals == figures.totals
       and terms.old_table == figures.table
   }
@@ -57,16 +59,9 @@ pub fn Terms.ask_old_module(take chamber: Chamber) -> Terms {
 pub fn Terms.check(take chamber: Chamber, take figures: Figures) -> Terms {
   claim if succeeds {
     identical(result.chamber, old chamber)
+      and has_shares(result, old figures.shares)
       and result.totals == old figures.totals
       and result.old_table == old figures.table
-  }
-
-  claim if succeeds {
-    every c, row in result.shares {
-      every p, share in row {
-        is_ratio(old figures.shares[c][p], share, result.chamber.total_strength)
-      }
-    }
   }
 
   if figures.shares.size != chamber.committees.size { fail WrongFigures.shares }
@@ -80,6 +75,15 @@ pub fn Terms.check(take chamber: Chamber, take figures: Figures) -> Terms {
 
   if not is_complete(chamber, figures.totals, figures.table) { fail WrongFigures.table }
   Terms { chamber, shares, totals: figures.totals, old_table: figures.table }
+}
+
+// Each of the terms' shares equals the fraction at the same entry.
+spec fn has_shares(terms: Terms, fractions: [List<Fraction>]) -> Bool {
+  fractions.size == terms.shares.size and every c, row in terms.shares {
+    fractions[c].size == row.size and every p, share in row {
+      is_ratio(fractions[c][p], share, terms.chamber.total_strength)
+    }
+  }
 }
 
 spec fn is_ratio(fraction: Fraction, numerator: Int, denominator: Int) -> Bool {
