@@ -44,17 +44,23 @@ If no table is possible, it prints none, and says why on standard error:
 |-|-|
 | 0 | The new table was printed. |
 | 1 | No table is possible. |
-| 2 | The command line or the file is wrong. |
+| 2 | The command line or the file is wrong, or Python couldn't start, as when main.foreign is missing. |
 | 3 | The output couldn't be written. |
-| 4 | The old module failed, or its figures don't add up. |
+| 4 | The old module raised an exception, or its figures don't add up. |
+| 101 | The old module quit or returned the wrong type, such as a float, or the command has a bug. |
 
 Sixty committees and a dozen parties take a twentieth of a second. The time grows with the square
-of the table: 2,000 committees and 70 parties take about a minute.
+of the table: 99 committees and 700 equal parties take 20 seconds, and 2,000 committees and 70
+parties about a minute.
 
 ## How far to trust it
 A table is *fair* if it fills every committee, gives every party its total, has each share rounded
 up or down, and keeps every promise. The proofs say what happens if the command finishes. That it
 finishes, and doesn't panic, is only tested.
+
+A fair table is only as good as the agreed totals, which are taken from Python on trust: nothing
+checks that a party's total is near its share of all the places. Nor does a fair table have to keep
+a majority on a committee. See the questions in [NOTES.md](NOTES.md).
 
 **Checked on every run, by checks that are proved to be enough.** If one of them fails, the
 command prints no table. It exits with 4 for the first, and panics with 101 for the others.
@@ -64,14 +70,15 @@ command prints no table. It exits with 4 for the first, and panics with 101 for 
 
 **Proved.**
 - The chamber that's rounded has the parties and committees in the file that was named. Each of the
-  file's promises is at its own party and committee, and there are no others. The totals and the
-  old table are those that Python returned for that chamber.
+  file's promises is at its own party and committee, and there are no others. The shares, the
+  totals and the old table are those that Python returned for that chamber.
 - A report is only printed for a new table that has passed the checks above. Once the file and
   Python's figures are accepted, the command exits with 1 just when there's no fair table, and then
   gives a refusal and no report. Otherwise it prints the report once and exits with 0, or with 3 if
   it can't be written. Nothing else exits with 1.
-- In a fair table, a party has every place that its strength pays for in full, and none if it has
-  no strength. On any committee, a party that's no stronger is at most one place ahead of it.
+- On each committee of a fair table, a party has at least its share rounded down, and no place if it
+  has no strength. It's at most one place behind a party that's no stronger. This is about one
+  committee at a time, and says nothing of a party's total.
 - The report's names, shares, entries, marks, totals and distances are those of the chamber and its
   two tables, with fractions to the nearest thousandth. The proof stops at the cells that are handed
   to the library that lines up the columns.
@@ -93,5 +100,4 @@ command prints no table. It exits with 4 for the first, and panics with 101 for 
   word of its report are compared with the model on 500 chambers.
 - A refusal's sentences, and that its figures are exact. They're compared with the model for every
   kind of refusal, including impossible totals.
-- That Python agrees the totals by largest remainder, and how it makes the old table. The command
-  doesn't check that a total is near the party's share of all the places.
+- That Python agrees the totals by largest remainder, and how it makes the old table.
