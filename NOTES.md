@@ -6,7 +6,10 @@
    need to change.
 2. **How are the totals agreed?** SPEC.md doesn't say. The module shares out all the places by
    largest remainder. A tie goes to the stronger party, and then to the one listed first. The
-   command takes whatever totals the module gives, if they add up to the number of places.
+   command takes whatever totals the module gives, if they add up to the number of places. So a
+   faulty module that gave a party of 10% none of 20 places would get a new table, with no warning.
+   Should a total that isn't the party's overall share, rounded up or down, be refused? That would
+   also rule out totals that were negotiated, or worked out by a method such as D'Hondt's.
 3. **The agreed totals can be impossible with no promises at all,** which SPEC.md doesn't foresee.
    Strengths of 10, 4, 4, 3 and 3 on committees of 8 and 12 are an example. The command then blames
    the totals, and publishes no new table. Should it propose other totals?
@@ -15,7 +18,16 @@
 5. **Should a majority be protected?** SPEC.md doesn't ask for that, so it isn't. With strengths of
    51 and 49 on two committees of 9, each party's total is 9, and the weaker one holds 5 places on
    one of them. A party can be one place behind a weaker one on a committee, unless a promise
-   prevents it.
+   prevents it. The new table can also give up a majority that the old one had, to be slightly
+   closer. With strengths of 56, 22 and 22 on committees of 11, 11 and 8, the largest party goes
+   from 5 of the 8 places to 4, and the distance from 3.84 to 3.80. A promise of 5 keeps it.
+6. **Will any names be written from right to left,** as in Hebrew or Arabic? The report is plain
+   text with no direction marks. A terminal or an editor that reorders such text then shows names
+   over the wrong columns, and can swap an exchange's giver and taker. Invisible marks between the
+   columns would prevent that, but would get in the way of a program that reads the report.
+7. **Will strengths be counts of votes?** If they add up to 2,000 or more, a share that isn't whole
+   can be printed as if it were. With 10,001 and 9,999 on a committee of 2, both shares are printed
+   as 1.000, yet the new table may have 2 and 0. Should such a share be marked?
 
 ## Rules that must always hold
 1. Every committee is filled exactly.
@@ -45,4 +57,5 @@
 - Strengths and sizes are whole numbers, and may be 0, though some party has to have strength. To
   keep the arithmetic exact, the strengths may add up to 10^12 at most, and the places to 10^6.
 - Names are matched without regard to case or outer spaces. A repeated name, a second promise for
-  the same party and committee, and an unknown field are all refused.
+  the same party and committee, and an unknown field are all refused. Names that differ in an inner
+  space, an invisible character or the Turkish İ and i count as different, even if they look alike.
