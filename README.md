@@ -59,8 +59,7 @@ up or down, and keeps every promise. The proofs say what happens if the command 
 finishes, and doesn't panic, is only tested.
 
 A fair table is only as good as the agreed totals, which are taken from Python on trust: nothing
-checks that a party's total is near its share of all the places. Nor does a fair table have to keep
-a majority on a committee. See the questions in [NOTES.md](NOTES.md).
+checks that a party's total is near its share of all the places.
 
 **Checked on every run, by checks that are proved to be enough.** If one of them fails, the
 command prints no table. It exits with 4 for the first, and panics with 101 for the others.
