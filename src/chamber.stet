@@ -1,4 +1,5 @@
-// The parties, the committees and the promised places, as the whip's office lists them in JSON.
+// The parties, the committees, the promised places and the government, as the whip's office lists
+// them in JSON.
 import json { Json }
 import unicode
 
@@ -14,9 +15,20 @@ type Name = Text where not unicode.trim(it).is_empty(), "can't be blank"
 pub data Party { name: Name, strength: Strength }
 pub data Committee { name: Name, size: Places }
 data Promise { party: Text, committee: Text, places: Places }
+data ListedGovernment { parties: List<Text>, required: List<Text> = [], wanted: List<Text> = [] }
 
-data Listing { parties: List<Party>, committees: List<Committee>, promises: List<Promise> = [] }
-Listing is Json
+data Listing {
+  parties: List<Party>,
+  committees: List<Committee>,
+  promises: List<Promise> = [],
+  government: ListedGovernment?,
+}
+
+Listing is Json { null_is_none = false }
+
+// The positions of the government's parties, and of the committees where it asks for a majority.
+// The most important wanted one is first. All three lists are empty if the file has no government.
+pub data Government { parties: List<Int> = [], required: List<Int> = [], wanted: List<Int> = [] }
 
 // A number for each committee and party, as in `table[committee][party]`.
 pub type Table = List<List<Int>>
@@ -25,10 +37,13 @@ pub type Chamber {
   pub readonly parties: List<Party>,
   pub readonly committees: List<Committee>,
   pub readonly promised: Table,
+  pub readonly government: Government,
   pub readonly total_strength: Strength,
 }
   claim @total_strength == @parties.sum(party => party.strength), @total_strength > 0
   claim @promised.size == @committees.size, every row in @promised { row.size == @parties.size }
+  claim every c in @government.required { 0 <= c < @committees.size }
+  claim every c in @government.wanted { 0 <= c < @committees.size }
 
 pub type Mistake =
   | malformed(json.Error)
@@ -39,6 +54,11 @@ pub type Mistake =
   | unknown_party(Text)
   | unknown_committee(Text)
   | promised_twice(party: Text, committee: Text)
+  | empty_government
+  | unknown_in_government(kind: Kind, name: Text)
+  | twice_in_government(kind: Kind, name: Text)
+
+pub type Kind = party | committee
 
 pub Mistake is Shown {
   fn text(self) -> LogLine {
@@ -51,17 +71,40 @@ pub Mistake is Shown {
       :unknown_party(name) => "a promise names the party {name}, which isn't listed"
       :unknown_committee(name) => "a promise names the committee {name}, which isn't listed"
       :promised_twice(party, committee) => "{party} has two promises on {committee}"
+      :empty_government => "the government has no parties"
+      :unknown_in_government(kind, name) =>
+        "the government names the {kind.name} {name}, which isn't listed"
+      :twice_in_government(kind, name) => "the government names the {kind.name} {name} twice"
     }
   }
 }
 
-// The chamber has the file's parties and committees, in order, and just the file's promises.
+// The chamber has the file's parties and committees, in order, and just the file's promises and
+// government.
 pub spec fn is_read_from(chamber: Chamber, text: [u8]) -> Bool {
   any listing: Listing {
     json.means_strictly(json.unmarked(text), listing)
       and chamber.parties == listing.parties
       and chamber.committees == listing.committees
       and holds_promises(listing, listing.promises, chamber.promised)
+      and holds_government(listing, chamber.government)
+  }
+}
+
+spec fn holds_government(listing: Listing, government: Government) -> Bool {
+  listed = listing.government else return government == Government {}
+  parties = listing.parties.map(party => party.name)
+  committees = listing.committees.map(committee => committee.name)
+  government.parties.size > 0
+    and are_positions_of(listed.parties, parties, government.parties)
+    and are_positions_of(listed.required, committees, government.required)
+    and are_positions_of(listed.wanted, committees, government.wanted)
+}
+
+// There's a position for each name, in order, and it's where that name is listed.
+spec fn are_positions_of(names: [Text], listed: [Name], positions: [Int]) -> Bool {
+  positions.size == names.size and every at, position in positions {
+    0 <= position < listed.size and is_same_name(names[at], listed[position])
   }
 }
 
@@ -108,10 +151,12 @@ pub fn Chamber.read(text: [u8]) -> Chamber {
   }
 
   promised = promised_places(listing)
+  government = read_government(listing)
   Chamber {
     parties: listing.parties,
     committees: listing.committees,
     promised,
+    government,
     total_strength: Int(strength),
   }
 }
@@ -152,6 +197,35 @@ fn promised_places(listing: Listing) -> Table {
   }
 
   promised
+}
+
+fn read_government(listing: Listing) -> Government {
+  claim if succeeds { holds_government(listing, result) }
+
+  listed = listing.government else return Government {}
+  if listed.parties.is_empty() { fail Mistake.empty_government }
+
+  parties = positions_of(:party, listed.parties, listing.parties.map(party => party.name))
+  committees = listing.committees.map(committee => committee.name)
+
+  // The two lists are read as one, since a committee can't be in both.
+  asked = positions_of(:committee, listed.required + listed.wanted, committees)
+  count = listed.required.size
+  Government { parties, required: asked[..count], wanted: asked[count..] }
+}
+
+fn positions_of(kind: Kind, names: [Text], listed: [Name]) -> List<Int> {
+  claim if succeeds { are_positions_of(names, listed, result) }
+
+  known = positions_by_name(listed)
+  var positions = List<Int>()
+  for name in names {
+    position = known.get(unicode.name_key(name)) else fail Mistake.unknown_in_government(kind, name)
+    if positions.has(position) { fail Mistake.twice_in_government(kind, name) }
+    positions.push(position)
+  }
+
+  positions
 }
 
 fn positions_by_name(names: [Name]) -> Map<Text, Int> {

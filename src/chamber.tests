@@ -90,14 +90,72 @@ test "a misspelled or repeated field can't drop the promises unnoticed" {
   expect Chamber.read(start + `"promises": [], "promises": []}`) fails :malformed(_)
 }
 
+fn read_with_government(government: Str) -> Government {
+  Chamber.read(
+    "\{\"parties\": [{two_parties}], \"committees\": [{two_committees}], "
+      + "\"government\": {government}}"
+  ).government
+}
+
+test "a government's names are matched as in promises, and keep their order" {
+  expect read_with_government(
+    `{"parties": ["green ", "RED"], "wanted": ["home affairs", "Finance"]}`
+  ) == Government { parties: [1, 0], wanted: [1, 0] }
+  expect read_with_government(
+    `{"parties": ["Red"], "required": ["Home Affairs"], "wanted": ["Finance"]}`
+  ) == Government { parties: [0], required: [1], wanted: [0] }
+}
+
+test "the government and its lists of committees may be left out" {
+  expect read_lists().government == Government {}
+  text = each(`{"parties": ["Red"]}`, `{"parties": ["Red"], "required": [], "wanted": []}`)
+  expect read_with_government(text) == Government { parties: [0] }
+}
+
+test "a government needs parties, and can only name what's listed" {
+  expect read_with_government(`{"parties": []}`) fails :empty_government
+  expect read_with_government(`{"parties": ["Finance"]}`) fails :unknown_in_government(
+    :party,
+    "Finance",
+  )
+  text = `{"parties": ["Red"], "LIST": ["Red"]}`.replace("LIST", each("required", "wanted"))
+  expect read_with_government(text) fails :unknown_in_government(:committee, "Red")
+}
+
+test "a government can't repeat a name, even across its two lists" {
+  expect read_with_government(`{"parties": ["Red", "red"]}`) fails :twice_in_government(
+    :party,
+    "red",
+  )
+  text = each(
+    `{"parties": ["Red"], "required": ["Finance", "FINANCE"]}`,
+    `{"parties": ["Red"], "wanted": ["Finance", "FINANCE"]}`,
+    `{"parties": ["Red"], "required": ["Finance"], "wanted": ["FINANCE"]}`,
+  )
+  expect read_with_government(text) fails :twice_in_government(:committee, "FINANCE")
+}
+
+test "a misspelled or null field can't drop a majority unnoticed" {
+  text = each(
+    `null`,
+    `{"required": ["Finance"]}`,
+    `{"parties": ["Red"], "require": ["Finance"]}`,
+    `{"parties": ["Red"], "wanted": null}`,
+  )
+  expect read_with_government(text) fails :malformed(_)
+}
+
 fn message(mistake: Mistake) -> Text { "{mistake}" }
 
 test message {
-  :no_strength                  => "no party has any strength"
-  :too_much_strength            => "the strengths add up to more than 1000000000000"
-  :too_many_places              => "the committees have more than 1000000 places in all"
-  :listed_twice("Red")          => `"Red" is listed twice`
-  :unknown_party("Blue")        => "a promise names the party Blue, which isn't listed"
-  :unknown_committee("Art")     => "a promise names the committee Art, which isn't listed"
-  :promised_twice("Red", "Art") => `"Red" has two promises on Art`
+  :no_strength                            => "no party has any strength"
+  :too_much_strength                      => "the strengths add up to more than 1000000000000"
+  :too_many_places                        => "the committees have more than 1000000 places in all"
+  :listed_twice("Red")                    => `"Red" is listed twice`
+  :unknown_party("Blue")                  => "a promise names the party Blue, which isn't listed"
+  :unknown_committee("Art")               => "a promise names the committee Art, which isn't listed"
+  :promised_twice("Red", "Art")           => `"Red" has two promises on Art`
+  :empty_government                       => "the government has no parties"
+  :unknown_in_government(:party, "Blue")  => "the government names the party Blue, which isn't listed"
+  :twice_in_government(:committee, "Art") => "the government names the committee Art twice"
 }
