@@ -1,7 +1,14 @@
 // A slow model, written from the spec: it lists every table that keeps the rules.
 import random
 
-pub data Case { strengths: List<Int>, sizes: List<Int>, promises: List<(Int, Int, Int)> }
+pub data Case {
+  strengths: List<Int>,
+  sizes: List<Int>,
+  promises: List<(Int, Int, Int)>,
+  government: List<Int> = [],
+  required: List<Int> = [],
+  wanted: List<Int> = [],
+}
 
 // The numbers are small, so that ties and whole shares are common. Most promises ask for a share to
 // be rounded up, since those are the ones that conflict.
@@ -38,6 +45,35 @@ pub fn unlucky_case(seed: Int) -> Case {
   var strengths = copy listed[..]
   rng.shuffle(edit strengths)
   with_random_promises(strengths, sizes, edit rng)
+}
+
+// Most of these governments have about half of the strength, so that majorities compete.
+pub fn governed_case(seed: Int) -> Case {
+  var rng = random.new(u64(seed))
+  var strengths = List<Int>(), sizes = List<Int>()
+  for _ in 0..3 + rng.below(3) { strengths.push(rng.below(12)) }
+  for _ in 0..2 + rng.below(4) { sizes.push(rng.below(13)) }
+
+  var parties = List.filled_by(strengths.size, p => p)
+  rng.shuffle(edit parties)
+  government = parties[..1 + rng.below(parties.size - 1)]
+  lead = 2 * government.sum(p => strengths[p]) - strengths.sum()
+  if rng.below(8) > 0 {
+    strengths[if lead < 0 { parties[0] } else { parties[parties.size - 1] }] += lead.abs()
+  }
+
+  strengths[parties[0]] += 1 + rng.below(2)
+
+  var committees = List.filled_by(sizes.size, c => c)
+  rng.shuffle(edit committees)
+  asked = committees[min(rng.below(2), rng.below(2))..]
+  count = if rng.below(2) == 0 { 0 } else { rng.below(asked.size + 1) }
+  Case {
+    ..with_random_promises(strengths, sizes, edit rng),
+    government,
+    required: asked[..count],
+    wanted: asked[count..],
+  }
 }
 
 fn with_random_promises(strengths: [Int], sizes: [Int], edit rng: random.Rng) -> Case {
@@ -138,4 +174,13 @@ pub fn Case.score(self, table: [List<Int>], old_table: [List<Int>]) -> (Int, Int
   }
 
   (distance, changes)
+}
+
+pub fn Case.has_majority(self, table: [List<Int>], c: Int) -> Bool {
+  2 * @government.sum(p => table[c][p]) > @sizes[c]
+}
+
+// Those of the tables that have a majority on each of these committees.
+pub fn Case.having(self, tables: [List<List<Int>>], committees: [Int]) -> List<List<List<Int>>> {
+  tables.filter(table => committees.all(c => @has_majority(table, c)))
 }

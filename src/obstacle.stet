@@ -1,6 +1,10 @@
-// The reasons why there can be no fair table, and the proof that each one is enough.
+// The reasons why there can be no fair table, or none with some majorities, and the proof that each
+// one is enough.
 import ./chamber { Table }
-import ./rules { fills_committees, is_fair, is_rounded, is_rounding, least }
+import ./rules {
+  fills_committees, governing, is_fair, is_fair_with, is_possible_with, is_rounded, is_rounding,
+  least, smallest_majority,
+}
 import ./terms { Terms }
 
 pub type Obstacle =
@@ -38,6 +42,74 @@ pub fn Obstacle.blocks(self, terms: Terms) -> Bool {
     :group_over_total(is_member) => is_member.size == terms.totals.size
       and fewest_held(terms, is_member) > group_total(terms, is_member)
   }
+}
+
+// To give the government some majorities, a group of parties would have to hold more than their
+// totals. There's a flag for each party. The group is empty if a committee's shares are too small
+// for a majority, even rounded up.
+pub data Shortage { is_member: List<Bool> }
+
+// Checks that the shortage is real.
+pub fn Shortage.blocks(self, terms: Terms, majorities: [Int]) -> Bool {
+  claim if result { not is_possible_with(terms, majorities) }
+
+  if @is_member.size != terms.totals.size { return false }
+
+  var held = 0
+  for c in 0..terms.chamber.committees.size {
+    invariant every table: Table {
+      if is_fair_with(terms, majorities, table) {
+        held <= table[..c].sum(row => group_places(@is_member, row, terms.totals.size))
+      }
+    }
+
+    (owed, left_over) = lower_bounds(terms, @is_member, c)
+    var fewest = max(owed, left_over)
+    if majorities.has(c) {
+      fewest = max(fewest, held_for_majority(terms, @is_member, c))
+    }
+
+    held += fewest
+  }
+
+  prove every table: Table {
+    if is_fair(terms, table) {
+      table.sum(row => group_places(@is_member, row, terms.totals.size))
+        == group_places(@is_member, terms.totals, terms.totals.size)
+    }
+  } by {
+    group_adds_up(terms, table, @is_member, terms.totals.size)
+  }
+
+  held > group_total(terms, @is_member)
+}
+
+// Where the government has a majority, the group's members in it hold whatever its other parties
+// can't, and the group's other members hold at least what they're owed.
+fn held_for_majority(terms: Terms, is_member: [Bool], committee: Int) -> Int {
+  require 0 <= committee < terms.chamber.committees.size
+  claim every table: Table {
+    if is_fair(terms, table) and rules.controls(terms.chamber, table, committee) {
+      result <= group_places(is_member, table[committee], terms.totals.size)
+    }
+  }
+
+  spec needed = smallest_majority(terms.chamber, committee)
+  var held = smallest_majority(terms.chamber, committee)
+  for p in 0..terms.totals.size {
+    invariant every table: Table {
+      if is_fair(terms, table) {
+        row = table[committee]
+        held <= group_places(is_member, row, p) + needed - governing(terms.chamber, row, p)
+      }
+    }
+
+    governs = terms.chamber.government.parties.has(p)
+    if governs and not is_member[p] { held -= terms.rounded_up(committee, p) }
+    if is_member[p] and not governs { held += least(terms, committee, p) }
+  }
+
+  held
 }
 
 // The bounds below are claimed of more than fair tables. They're only printed when there's no fair

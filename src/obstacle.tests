@@ -1,4 +1,5 @@
-import ./samples { terms_of }
+import ./model { Case }
+import ./samples { governed_terms, terms_of }
 
 test "a promise is only too large if it's above the share rounded up" {
   obstacle = Obstacle.promise_too_large(0, 1)
@@ -22,4 +23,16 @@ test "an obstacle that names something outside the table is refused" {
   obstacle: Obstacle =
     each(:promise_too_large(0, 2), :committee_too_small(-1), :group_over_total([true]))
   expect not obstacle.blocks(terms_of([2, 1], [4]))
+}
+
+test "a shortage only blocks majorities that need more than the group has" {
+  terms =
+    governed_terms(Case { strengths: [1, 1], sizes: [3, 3, 2], promises: [], government: [0] })
+  expect Shortage { is_member: [true, false] }.blocks(terms, [0, 1])
+  expect not Shortage { is_member: [true, false] }.blocks(terms, [0])
+  expect not Shortage { is_member: [true] }.blocks(terms, [0, 1])
+
+  // A's share of the last committee is exactly half.
+  expect Shortage { is_member: [false, false] }.blocks(terms, [2])
+  expect not Shortage { is_member: [false, false] }.blocks(terms, [0, 1])
 }

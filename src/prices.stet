@@ -3,21 +3,26 @@
 // Give each party and each committee a price, and pay each entry its party's price less its
 // committee's for every place. All fair tables are paid the same, since they have the same totals.
 // So if no single entry can lower its distance less its pay, no fair table has a lower distance.
+//
+// Where the government has to have a majority and has only just got one, each of its places may be
+// paid a premium too. Any other table with that majority is paid at least as much.
 import ./chamber { Table }
-import ./rules { distance, error, is_fair, least }
+import ./rules { distance, error, governing, is_closest_with, is_fair, is_fair_with, least, margin }
 import ./terms { Terms }
 
-pub data Prices { parties: List<Int>, committees: List<Int> }
+pub data Prices { parties: List<Int>, committees: List<Int>, premiums: List<Int> }
 
-pub fn Prices.show_closest(self, terms: Terms, table: Table) -> Bool {
-  proved require is_fair(terms, table)
-  claim if result {
-    every other: Table {
-      if is_fair(terms, other) { distance(terms, table) <= distance(terms, other) }
-    }
-  }
+pub fn Prices.show_closest(self, terms: Terms, majorities: [Int], table: Table) -> Bool {
+  proved require is_fair_with(terms, majorities, table)
+  claim if result { is_closest_with(terms, majorities, table) }
 
   if @parties.size != terms.totals.size or @committees.size != table.size { return false }
+  if @premiums.size != table.size { return false }
+  for c, premium in @premiums {
+    if premium == 0 { continue }
+    if premium < 0 or not majorities.has(c) or margin(terms.chamber, table, c) != 0 { return false }
+  }
+
   for c, row in table {
     invariant every done in 0..c {
       every p in 0..@parties.size { is_settled(self, terms, done, p, table[done][p]) }
@@ -26,7 +31,8 @@ pub fn Prices.show_closest(self, terms: Terms, table: Table) -> Bool {
     for p, places in row {
       invariant every done in 0..p { is_settled(self, terms, c, done, row[done]) }
 
-      pay = i128(@parties[p]) - @committees[c]
+      premium = if terms.chamber.government.parties.has(p) { @premiums[c] } else { 0 }
+      pay = i128(@parties[p]) - @committees[c] + premium
       gap = terms.gap(c, p, places)
       if places < terms.rounded_up(c, p) and terms.gap(c, p, places + 1) - pay < gap {
         return false
@@ -37,7 +43,7 @@ pub fn Prices.show_closest(self, terms: Terms, table: Table) -> Bool {
   }
 
   prove every other: Table {
-    if is_fair(terms, other) { distance(terms, table) <= distance(terms, other) }
+    if is_fair_with(terms, majorities, other) { distance(terms, table) <= distance(terms, other) }
   } by {
     none_is_closer(self, terms, table, other)
   }
@@ -49,8 +55,10 @@ spec fn price(prices: [Int], at: Int) -> Int { prices.get(at) else 0 }
 
 // An entry's distance from its share, less its pay.
 spec fn net(prices: Prices, terms: Terms, c: Int, p: Int, places: Int) -> Int {
+  premium = if terms.chamber.government.parties.has(p) { price(prices.premiums, c) } else { 0 }
   error(terms.chamber, c, p, places)
     - price(prices.parties, p) * places
+    - premium * places
     + price(prices.committees, c) * places
 }
 
@@ -69,8 +77,15 @@ spec fn worth(prices: [Int], numbers: [Int], count: Int) -> Int {
   worth(prices, numbers, count - 1) + price(prices, count - 1) * (numbers.get(count - 1) else 0)
 }
 
+// The other table's premiums on this committee come to at least as much.
+spec fn earns_as_much(prices: Prices, terms: Terms, c: Int, row: [Int], other: [Int]) -> Bool {
+  price(prices.premiums, c) * governing(terms.chamber, row, row.size)
+    <= price(prices.premiums, c) * governing(terms.chamber, other, other.size)
+}
+
 proof fn none_is_closer(prices: Prices, terms: Terms, table: Table, other: Table) {
   require is_fair(terms, table), is_fair(terms, other)
+  require every c in 0..table.size { earns_as_much(prices, terms, c, table[c], other[c]) }
   require every c in 0..table.size {
     every p in 0..terms.totals.size { is_settled(prices, terms, c, p, table[c][p]) }
   }
@@ -96,6 +111,7 @@ proof fn worth_is_fixed(prices: [Int], terms: Terms, table: Table, count: Int) {
 
 proof fn rows_are_no_worse(prices: Prices, terms: Terms, table: Table, other: Table, count: Int) {
   require is_fair(terms, table), is_fair(terms, other), 0 <= count <= table.size
+  require every c in 0..table.size { earns_as_much(prices, terms, c, table[c], other[c]) }
   require every c in 0..table.size {
     every p in 0..terms.totals.size { is_settled(prices, terms, c, p, table[c][p]) }
   }
@@ -129,9 +145,11 @@ proof fn entries_are_no_worse(
 
   claim range_list(0, count).sum(p => error(terms.chamber, c, p, row[p]))
       - worth(prices.parties, row, count)
+      - price(prices.premiums, c) * governing(terms.chamber, row, count)
       + price(prices.committees, c) * row[..count].sum()
     <= range_list(0, count).sum(p => error(terms.chamber, c, p, other[p]))
       - worth(prices.parties, other, count)
+      - price(prices.premiums, c) * governing(terms.chamber, other, count)
       + price(prices.committees, c) * other[..count].sum()
 
   if count > 0 {

@@ -1,6 +1,7 @@
 // Makes the new table. The search proposes it, and a proved check decides.
 import ./chamber { Table }
-import ./rules { distance, is_fair, is_impossible }
+import ./prices { Prices }
+import ./rules { distance, is_closest_with, is_fair, is_fair_with, is_impossible, is_possible_with }
 import ./search
 import ./terms { Terms }
 
@@ -20,10 +21,40 @@ pub fn new_table(terms: Terms) -> Table {
     fail obstacle
   }
 
-  if not rules.check_fair(terms, table) { panic("the search gave a table that isn't fair") }
-  if not prices.show_closest(terms, table) {
-    panic("the search's prices don't vouch for its table")
+  insist_on_closest(terms, [], table, prices)
+  table
+}
+
+// Returns the closest fair table that has these majorities, or none if there's no such table. The
+// search goes on from `start`, which has to be the closest that has some of them, or none of them.
+pub fn with_majorities(terms: Terms, majorities: [Int], start: Table) -> Table? {
+  claim if result is some(table) {
+    is_closest_with(terms, majorities, table)
+  } else {
+    not is_possible_with(terms, majorities)
   }
 
+  (table, prices) = search.closest_with(terms, majorities, start) catch shortage {
+    if not shortage.blocks(terms, majorities) {
+      panic("the search gave up a majority without a good reason")
+    }
+
+    return none
+  }
+
+  insist_on_closest(terms, majorities, table, prices)
   table
+}
+
+fn insist_on_closest(terms: Terms, majorities: [Int], table: Table, prices: Prices) {
+  claim is_closest_with(terms, majorities, table)
+
+  if not rules.check_fair(terms, table) { panic("the search gave a table that isn't fair") }
+  if majorities.any(c => rules.margin(terms.chamber, table, c) < 0) {
+    panic("the search gave a table that lacks a majority")
+  }
+
+  if not prices.show_closest(terms, majorities, table) {
+    panic("the search's prices don't vouch for its table")
+  }
 }

@@ -1,6 +1,6 @@
 import random
 import ./obstacle { Obstacle }
-import ./samples { Source, draw, terms_of }
+import ./samples { Source, draw, governed_terms, terms_of }
 import ./model
 
 test "a small party's places are spread out, and not patched into the last committee" {
@@ -80,4 +80,30 @@ test "the search ends with a checked answer on chambers of a real size" (seed: u
   _ = new_table(
     terms_of(strengths, sizes, greedy.filter(_ => rng.below(3) == 0))
   ) catch Obstacle(_) {}
+}
+
+test "a table with majorities is the best that has them, and is only refused if there are none" {
+  var refused = 0, changed = 0
+  for seed in 0..3000 {
+    case = model.governed_case(seed)
+    terms = governed_terms(case)
+    closest = new_table(terms) catch Obstacle(_) { continue }
+    fair = case.fair_tables(terms.totals)
+    asked = case.required + case.wanted
+    for count in 0..=asked.size {
+      having = case.having(fair, asked[..count])
+      table = with_majorities(terms, asked[..count], closest) else {
+        expect having.is_empty()
+        refused += 1
+        continue
+      }
+
+      expect having.has(table)
+      expect case.score(table, terms.old_table)
+        == having.map(other => case.score(other, terms.old_table)).min()
+      if having.has(closest) { expect table == closest } else { changed += 1 }
+    }
+  }
+
+  expect refused > 300 and changed > 300
 }

@@ -1,4 +1,4 @@
-// What makes a table fair.
+// What makes a table fair, and when the government has a majority.
 import ./chamber { Chamber, Table }
 import ./terms { Terms, adds_up, is_complete }
 
@@ -44,6 +44,36 @@ pub spec fn is_allowed(chamber: Chamber, committee: Int, party: Int, places: Int
     and places >= chamber.promised[committee][party]
 }
 
+// The table is fair, and the government has a majority on each of these committees.
+pub spec fn is_fair_with(terms: Terms, majorities: [Int], table: Table) -> Bool {
+  is_fair(terms, table) and every c in majorities { controls(terms.chamber, table, c) }
+}
+
+pub spec fn is_possible_with(terms: Terms, majorities: [Int]) -> Bool {
+  any table: Table { is_fair_with(terms, majorities, table) }
+}
+
+// The table is fair with these majorities, and no other such table is closer to the exact shares.
+pub spec fn is_closest_with(terms: Terms, majorities: [Int], table: Table) -> Bool {
+  is_fair_with(terms, majorities, table) and every other: Table {
+    if is_fair_with(terms, majorities, other) { distance(terms, table) <= distance(terms, other) }
+  }
+}
+
+// The government's parties together hold more than half of the committee's places.
+pub spec fn controls(chamber: Chamber, table: Table, committee: Int) -> Bool {
+  table.get(committee) is some(row)
+    and chamber.committees.get(committee) is some(listed)
+    and 2 * governing(chamber, row, row.size) > listed.size
+}
+
+// The places in a row that belong to the government, among the first `count` parties.
+pub spec fn governing(chamber: Chamber, row: [Int], count: Int) -> Int {
+  if count <= 0 { return 0 }
+  last = if chamber.government.parties.has(count - 1) { row.get(count - 1) else 0 } else { 0 }
+  governing(chamber, row, count - 1) + last
+}
+
 // A table's distance from the exact shares, times the total strength.
 pub spec fn distance(terms: Terms, table: Table) -> Int {
   range_list(0, table.size).sum(c => row_distance(terms.chamber, c, table[c]))
@@ -80,6 +110,28 @@ pub fn check_fair(terms: Terms, table: Table) -> Bool {
   }
 
   true
+}
+
+pub fn smallest_majority(chamber: Chamber, committee: Int) -> Int {
+  chamber.committees[committee].size / 2 + 1
+}
+
+pub fn government_places(chamber: Chamber, row: [Int]) -> Int {
+  claim result == governing(chamber, row, row.size)
+
+  var held = 0
+  for p, places in row {
+    if chamber.government.parties.has(p) { held += places }
+  }
+
+  held
+}
+
+// How many places the government has beyond the smallest majority. It's negative if it has none.
+pub fn margin(chamber: Chamber, table: Table, committee: Int) -> Int {
+  claim (result >= 0) == controls(chamber, table, committee)
+
+  government_places(chamber, table[committee]) - smallest_majority(chamber, committee)
 }
 
 // What a party could complain of never happens in a fair table.

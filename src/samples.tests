@@ -28,6 +28,20 @@ pub fn listing(strengths: [Int], sizes: [Int], promises: [(Int, Int, Int)] = [])
     """
 }
 
+fn quoted(names: [Text]) -> Text { names.map(name => "\"{name}\"").join(", ") }
+
+pub fn governed_listing(case: Case) -> Text {
+  parties = quoted(case.government.map(p => party_name(p)))
+  required = quoted(case.required.map(c => "C{c + 1}"))
+  wanted = quoted(case.wanted.map(c => "C{c + 1}"))
+  listing(case.strengths, case.sizes, case.promises).trim_suffix("}")
+    + ", \"government\": \{\"parties\": [{parties}], \"required\": [{required}], \"wanted\": [{wanted}]}}"
+}
+
+pub fn governed_terms(case: Case) -> Terms {
+  Terms.ask_old_module(Chamber.read(governed_listing(case)))
+}
+
 // The figures come from the real Python module.
 pub fn terms_of(strengths: [Int], sizes: [Int], promises: [(Int, Int, Int)] = []) -> Terms {
   Terms.ask_old_module(Chamber.read(listing(strengths, sizes, promises)))

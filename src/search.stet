@@ -4,8 +4,11 @@
 // than its total, one place is passed from it to a party that has too few, by the cheapest chain of
 // moves across the table. This is a minimum-cost flow by successive shortest paths. The graph
 // library has one, but its 32-bit costs can't hold an exact distance with a tie-break.
+//
+// A majority is won in the same graph, a place at a time, by the cheapest ring of moves that takes
+// one from the opposition on that committee, and costs no other majority that's being protected.
 import ./chamber { Table }
-import ./obstacle { Obstacle }
+import ./obstacle { Obstacle, Shortage }
 import ./prices { Prices }
 import ./rules
 import ./terms { Terms }
@@ -22,14 +25,23 @@ fn Cost.plus(self, other: Cost) -> Cost {
 fn Cost.negated(self) -> Cost { Cost { distance: -@distance, changes: -@changes } }
 
 // An entry that may be rounded either way, with the cost of rounding it up and not down.
-data Choice { committee: Int, party: Int, cost: Cost, is_up: Bool = false }
+// Its `source` is the node that the extra place comes from.
+data Choice { committee: Int, party: Int, source: Int, cost: Cost, is_up: Bool = false }
 
-// In the graph of a Draft, a node is a party or, after those, a committee. Each choice is an edge:
-// from its party if the party can give a place back, or else from its committee.
-type Draft { table: Table, choices: List<Choice>, party_count: Int }
+// The government's side of a committee where its majority is protected. Its places there all pass
+// through this node.
+data Bench { committee: Int, node: Int, margin: Int }
 
-// The cheapest way found to a node, with the position of the choice that's its last edge.
-data Route { cost: Cost = Cost {}, last_choice: Int? = none }
+// In the graph of a Draft, a node is a party or, after those, a committee or, after those, a bench.
+// Each choice is an edge: from its party if the party can give a place back, or else from its
+// source. A free edge leads from a committee to its bench, and back if that has a place to spare.
+type Draft { table: Table, choices: List<Choice>, party_count: Int, benches: List<Bench> = [] }
+
+// The cheapest way found to a node, with its last edge.
+data Route { cost: Cost = Cost {}, last_edge: Edge? = none }
+
+// An edge is known by its position among the choices or the benches.
+type Edge = choice(Int) | onto_bench(Int) | off_bench(Int)
 
 // Returns the table with the prices that vouch for it, or fails with an Obstacle.
 pub fn closest_table(terms: Terms) -> (Table, Prices) {
@@ -54,29 +66,98 @@ pub fn closest_table(terms: Terms) -> (Table, Prices) {
   (draft.table, prices)
 }
 
+// Returns the closest table that has these majorities, with the prices that vouch for it, or fails
+// with a Shortage. `start` has to be the closest table that has some of them, or none of them.
+pub fn closest_with(terms: Terms, majorities: [Int], start: Table) -> (Table, Prices) {
+  var draft = Draft { table: start, choices: [], party_count: terms.totals.size }
+  for c, row in start {
+    var choices = open_choices(terms, c)
+    for edit choice in choices {
+      choice.is_up = row[choice.party] == terms.rounded_up(c, choice.party)
+    }
+
+    if majorities.has(c) {
+      node = draft.node_count()
+      draft.benches.push(Bench {
+        committee: c,
+        node,
+        margin: rules.margin(terms.chamber, start, c),
+      })
+
+      for edit choice in choices {
+        if terms.chamber.government.parties.has(choice.party) { choice.source = node }
+      }
+    }
+
+    draft.choices.append(choices)
+  }
+
+  for at in 0..draft.benches.size {
+    while draft.benches[at].margin < 0 { draft.win_place(at) }
+  }
+
+  prices = draft.prices()
+  (draft.table, prices)
+}
+
+// Gives a bench one more place, by the cheapest route from it to the rest of its committee.
+fn Draft.win_place(edit self, at: Int) {
+  bench = @benches[at]
+  committee = @party_count + bench.committee
+  routes = @cheapest_routes(node => node == bench.node)
+
+  // The parties that it does reach could only pass a place on to each other.
+  if routes[committee] is none {
+    fail Shortage { is_member: routes[..@party_count].map(route => route is not none) }
+  }
+
+  _ = @pass_place(routes, committee)
+  @benches[at].margin += 1
+}
+
+fn Draft.node_count(self) -> Int { @party_count + @table.size + @benches.size }
+
 // A node's price is the cost of the cheapest route to it from anywhere.
 fn Draft.prices(self) -> Prices {
   costs = @cheapest_routes(_ => true)
     .map(route => route?.cost.distance else panic("every node is a start"))
-  Prices { parties: costs[..@party_count], committees: costs[@party_count..] }
+  committees = costs[@party_count..@party_count + @table.size]
+  var premiums = List.filled(@table.size, 0)
+  for bench in @benches {
+    premiums[bench.committee] = committees[bench.committee] - costs[bench.node]
+  }
+
+  Prices { parties: costs[..@party_count], committees, premiums }
+}
+
+// A committee's entries that may be rounded either way, each rounded down.
+fn open_choices(terms: Terms, c: Int) -> List<Choice> {
+  var choices = List<Choice>()
+  for p in 0..terms.totals.size {
+    least = rules.least(terms, c, p)
+    most = terms.rounded_up(c, p)
+    if least >= most { continue }
+
+    distance = terms.gap(c, p, most) - terms.gap(c, p, least)
+    changes = if terms.old_table[c][p] >= most { -1 } else { 1 }
+    source = terms.totals.size + c
+    choices.push(Choice { committee: c, party: p, source, cost: Cost { distance, changes } })
+  }
+
+  choices
 }
 
 // Rounds a committee by itself.
 fn Draft.add_committee(edit self, terms: Terms, c: Int) {
-  var row = List.filled_by(@party_count, p => rules.least(terms, c, p)), choices = List<Choice>()
+  var row = List.filled_by(@party_count, p => rules.least(terms, c, p))
   for p, least in row {
-    most = terms.rounded_up(c, p)
-    if least > most { fail Obstacle.promise_too_large(c, p) }
-    if least == most { continue }
-
-    distance = terms.gap(c, p, most) - terms.gap(c, p, least)
-    changes = if terms.old_table[c][p] >= most { -1 } else { 1 }
-    choices.push(Choice { committee: c, party: p, cost: Cost { distance, changes } })
+    if least > terms.rounded_up(c, p) { fail Obstacle.promise_too_large(c, p) }
   }
 
   spare = terms.chamber.committees[c].size - row.sum()
   if spare < 0 { fail Obstacle.committee_too_small(c) }
 
+  var choices = open_choices(terms, c)
   choices.sort_by(choice => choice.cost)
   for edit choice in choices[..spare] {
     choice.is_up = true
@@ -88,44 +169,71 @@ fn Draft.add_committee(edit self, terms: Terms, c: Int) {
 }
 
 // The nodes that a choice's edge leads from and to.
-fn Draft.ends(self, choice: Choice) -> (Int, Int) {
-  committee = @party_count + choice.committee
-  if choice.is_up { (choice.party, committee) } else { (committee, choice.party) }
+fn Choice.ends(self) -> (Int, Int) {
+  if @is_up { (@party, @source) } else { (@source, @party) }
 }
 
 // Finds the cheapest route to each node from any start, by Bellman-Ford. It ends because no cycle
 // has a negative cost: the first draft has none, and following a cheapest route never makes one.
 fn Draft.cheapest_routes(self, is_start: fn(Int) -> Bool) -> List<Route?> {
   var routes = List<Route?>()
-  for node in 0..@party_count + @table.size {
+  for node in 0..@node_count() {
     routes.push(if is_start(node) { Route {} } else { none })
   }
 
   loop {
     var is_settled = true
     for position, choice in @choices {
-      (from, to) = @ends(choice)
-      so_far = routes[from] else continue
-      cost = so_far.cost.plus(if choice.is_up { choice.cost.negated() } else { choice.cost })
-      if routes[to] is some(known) and known.cost <= cost { continue }
+      (from, to) = choice.ends()
+      cost = if choice.is_up { choice.cost.negated() } else { choice.cost }
+      if shorten(edit routes, from, to, cost, :choice(position)) { is_settled = false }
+    }
 
-      routes[to] = Route { cost, last_choice: position }
-      is_settled = false
+    for at, bench in @benches {
+      committee = @party_count + bench.committee
+      if shorten(edit routes, committee, bench.node, Cost {}, :onto_bench(at)) {
+        is_settled = false
+      }
+
+      if bench.margin > 0 and shorten(edit routes, bench.node, committee, Cost {}, :off_bench(at)) {
+        is_settled = false
+      }
     }
 
     if is_settled { return routes }
   }
 }
 
-// Reverses each choice on the route to the taker, and returns the party that's left with one less.
+// Returns true if the edge gave a cheaper route to the node that it leads to.
+fn shorten(edit routes: [Route?], from: Int, to: Int, step: Cost, edge: Edge) -> Bool {
+  so_far = routes[from] else return false
+  cost = so_far.cost.plus(step)
+  if routes[to] is some(known) and known.cost <= cost { return false }
+
+  routes[to] = Route { cost, last_edge: edge }
+  true
+}
+
+// Passes a place along the route to the taker, and returns the node where that route starts.
 fn Draft.pass_place(edit self, routes: [Route?], taker: Int) -> Int {
   var node = taker
-  while routes[node]?.last_choice is some(position) {
-    (from, _) = @ends(@choices[position])
-    edit choice = @choices[position]
-    choice.is_up = not choice.is_up
-    @table[choice.committee][choice.party] += if choice.is_up { 1 } else { -1 }
-    node = from
+  while routes[node]?.last_edge is some(edge) {
+    match edge {
+      :choice(position) => {
+        edit choice = @choices[position]
+        node = choice.ends().0
+        choice.is_up = not choice.is_up
+        @table[choice.committee][choice.party] += if choice.is_up { 1 } else { -1 }
+      }
+      :onto_bench(at) => {
+        node = @party_count + @benches[at].committee
+        @benches[at].margin += 1
+      }
+      :off_bench(at) => {
+        node = @benches[at].node
+        @benches[at].margin -= 1
+      }
+    }
   }
 
   node
