@@ -1,21 +1,22 @@
 // fair-shares FILE
 //
-// Reads a chamber's parties, committees and promises, and prints the exact shares, the old table,
-// the new one and the exchanges between them.
+// Reads a chamber's parties, committees, promises and government, and prints the exact shares, the
+// old table, the new one and the exchanges between them.
 import cli
 import glue
 import io
 import ./chamber { Chamber, Table, is_read_from }
+import ./majorities
 import ./obstacle { Obstacle }
 import ./refusal
 import ./report
 import ./rounding
-import ./rules { distance, is_fair, is_impossible }
+import ./rules { is_closest_with, is_impossible, is_possible_with }
 import ./terms { Terms, WrongFigures, is_from_old_module }
 
 // Rounds each party's share of each committee, across all the committees at once.
 data Options {
-  file: cli.File,  // the parties, committees and promised places, in JSON
+  file: cli.File,  // the parties, committees, promised places and government, in JSON
 }
 
 Options is cli.Cli { file as "FILE" }
@@ -25,12 +26,12 @@ claim before io.write_stdout(text) {
   any report.comparison(_, _) returned made { made.bytes == text }
 }
 
-claim before report.comparison(agreed, table) { rounding.new_table(agreed) returned table }
+claim before report.comparison(agreed, table) {
+  majorities.best_table(agreed, _) returned some(table)
+}
 
 claim before report.comparison(agreed, table) {
-  is_what_was_asked(agreed) and is_fair(agreed, table) and every other: Table {
-    if is_fair(agreed, other) { distance(agreed, table) <= distance(agreed, other) }
-  }
+  is_what_was_asked(agreed) and is_closest_with(agreed, agreed.chamber.government.required, table)
 }
 
 claim never uses Stdout except [io.write_stdout, cli.read, cli.report]  // cli prints the help.
@@ -39,8 +40,14 @@ claim never uses Exit except [cli.read]  // So main's result is the exit code, b
 // "No new table" is only said when there's none.
 claim before refusal.explain(agreed, _) { is_what_was_asked(agreed) and is_impossible(agreed) }
 
+// The majorities are only blamed when there would be a table without them.
+claim before refusal.explain_majorities(agreed, _) {
+  is_what_was_asked(agreed) and not is_impossible(agreed) and must_refuse(agreed)
+}
+
 claim before io.print_error(text) {
-  any refusal.explain(_, _) returned why { text == "fair-shares: {why}" }
+  (any refusal.explain(_, _) returned why { text == "fair-shares: {why}" })
+    or any refusal.explain_majorities(_, _) returned why { text == "fair-shares: {why}" }
 }
 
 // A refusal's reason and its promises are those of an obstacle that has been checked.
@@ -56,13 +63,18 @@ spec fn is_what_was_asked(terms: Terms) -> Bool {
   }
 }
 
+// No fair table has all the required majorities. If none is required, there's no fair table at all.
+spec fn must_refuse(terms: Terms) -> Bool {
+  not is_possible_with(terms, terms.chamber.government.required)
+}
+
 fn main() -> u8 {
-  // The exit code is 1 just when there's no fair table, and then the reason is given.
-  claim (result == 1) == any Terms.ask_old_module(_) returned agreed { is_impossible(agreed) }
+  // The exit code is 1 just when no table will do, and then the reason is given.
+  claim (result == 1) == any Terms.ask_old_module(_) returned agreed { must_refuse(agreed) }
   claim (result == 1) == io.print_error called
 
-  // If there's a fair table, it's published, once, unless the output can't be written.
-  claim every Terms.ask_old_module(_) returned agreed { is_impossible(agreed) or result is 0 | 3 }
+  // Otherwise a table is published, once, unless the output can't be written.
+  claim every Terms.ask_old_module(_) returned agreed { must_refuse(agreed) or result is 0 | 3 }
   claim (result == 0) == io.write_stdout returned _
   claim (result == 3) == io.write_stdout failed _
   claim io.write_stdout.calls.size <= 1
@@ -77,8 +89,13 @@ fn main() -> u8 {
     }
   }
 
-  table = rounding.new_table(agreed) catch obstacle {
+  closest = rounding.new_table(agreed) catch obstacle {
     io.print_error("fair-shares: {refusal.explain(agreed, obstacle)}")
+    return 1
+  }
+
+  table = majorities.best_table(agreed, closest) else {
+    io.print_error("fair-shares: {refusal.explain_majorities(agreed, closest)}")
     return 1
   }
 

@@ -198,6 +198,61 @@ test "impossible totals end with 1, and no table, and a promise isn't blamed" wi
   })
 }
 
+// A chamber where Labour and Green have exactly half of the strength. `asked` has the government's
+// lists of committees.
+fn hung_chamber(asked: Str, promises: Str = "") -> Text {
+  """
+    \{"parties": [\{"name": "Labour", "strength": 44}, \{"name": "Tory", "strength": 30},
+                 \{"name": "Liberal", "strength": 20}, \{"name": "Green", "strength": 6}],
+     "committees": [\{"name": "Finance", "size": 13}, \{"name": "Health", "size": 7},
+                    \{"name": "Justice", "size": 14}, \{"name": "Fisheries", "size": 10},
+                    \{"name": "Petitions", "size": 7}],
+     "promises": [{promises}],
+     "government": \{"parties": ["Labour", "Green"], {asked}}}
+    """
+}
+
+test "required majorities that conflict end with 1, and no table" with scenarios {
+  with_input(hung_chamber(`"required": ["Justice", "Finance", "Health"]`), () => {
+    expect run_command("in.json") == CommandResult {
+      exit_code: 1,
+      stderr: """
+        fair-shares: no new table: the required majorities can't all be kept
+        These can't be had together:
+          7 of 13 places on Finance
+          4 of 7 places on Health
+          8 of 14 places on Justice
+
+        """,
+    }
+  })
+}
+
+test "impossible promises are blamed before an impossible majority" with scenarios {
+  promise = `{"party": "Green", "committee": "Health", "places": 2}`
+  with_input(hung_chamber(`"required": ["Fisheries"]`, promise), () => {
+    expect run_command("in.json") == CommandResult {
+      exit_code: 1,
+      stderr: """
+        fair-shares: no new table: the promised places can't all be kept
+        Green's share of Health, rounded up, is only 1 place.
+        It follows from these promises:
+          2 places for Green on Health
+
+        """,
+    }
+  })
+}
+
+test "a committee that's both required and wanted is refused with 2" with scenarios {
+  with_input(hung_chamber(`"required": ["Health"], "wanted": ["Finance", "Health"]`), () => {
+    expect run_command("in.json") == CommandResult {
+      exit_code: 2,
+      stderr: "fair-shares: in.json: the government names the committee Health twice\n",
+    }
+  })
+}
+
 // Stands in for a Python module that raises an exception, or else returns nothing useful.
 type BrokenModule { raises: Bool }
 

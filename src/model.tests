@@ -180,6 +180,12 @@ pub fn Case.has_majority(self, table: [List<Int>], c: Int) -> Bool {
   2 * @government.sum(p => table[c][p]) > @sizes[c]
 }
 
+pub fn Case.needed(self, c: Int) -> Int {
+  var places = 0
+  while places <= @sizes[c] - places { places += 1 }
+  places
+}
+
 // Those of the tables that have a majority on each of these committees.
 pub fn Case.having(self, tables: [List<List<Int>>], committees: [Int]) -> List<List<List<Int>>> {
   tables.filter(table => committees.all(c => @has_majority(table, c)))

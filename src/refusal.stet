@@ -1,13 +1,15 @@
 // Tells the whip's office why there's no new table.
 import printf
 import ./chamber { Table }
+import ./majorities
 import ./obstacle { Obstacle, fewest_held, group_total, places_owed }
 import ./rounding
-import ./rules { is_fair, is_rounding }
+import ./rules { is_fair, is_possible_with, is_rounding, smallest_majority }
 import ./terms { Terms }
 
 const blames_totals = "no new table: the agreed totals can't be met, even with no promises"
 const blames_promises = "no new table: the promised places can't all be kept"
+const blames_majorities = "no new table: the required majorities can't all be kept"
 
 pub fn explain(terms: Terms, obstacle: Obstacle) -> Text {
   // Giving up promises would be no use if the totals were impossible by themselves.
@@ -33,6 +35,36 @@ pub fn explain(terms: Terms, obstacle: Obstacle) -> Text {
   }
 
   "{blames_promises}\n" + lines.map(line => printf.replace_control_chars(line)).join("\n")
+}
+
+// `closest` is the table that would be chosen if there were no government.
+pub fn explain_majorities(terms: Terms, closest: Table) -> Text {
+  proved require not is_possible_with(terms, terms.chamber.government.required)
+  claim result.starts_with(blames_majorities)
+
+  listed = majorities.conflict(terms, closest)
+  var lines: List<Text> = ["These can't be had together:"]
+  for c in listed {
+    committee = terms.chamber.committees[c]
+    needed = smallest_majority(terms.chamber, c)
+    lines.push("  {needed} of {committee.size} places on {committee.name}")
+  }
+
+  if are_possible_unpromised(terms, listed) {
+    lines.push("These could be had without the promises.")
+  }
+
+  "{blames_majorities}\n" + lines.map(line => printf.replace_control_chars(line)).join("\n")
+}
+
+fn are_possible_unpromised(terms: Terms, committees: [Int]) -> Bool {
+  claim result == any table: Table {
+    is_rounding(terms, table) and every c in committees { rules.controls(terms.chamber, table, c) }
+  }
+
+  unpromised = terms.without_promises()
+  closest = rounding.new_table(unpromised) catch Obstacle(_) { return false }
+  rounding.with_majorities(unpromised, committees, closest) is not none
 }
 
 fn reason(terms: Terms, obstacle: Obstacle) -> Text {

@@ -1,6 +1,6 @@
 import ./chamber { Chamber }
 import ./model
-import ./samples { Source, draw, listing, party_name, terms_of }
+import ./samples { Source, draw, governed_listing, governed_terms, listing, party_name, terms_of }
 
 // Returns no lines if there's a new table.
 fn refusal_lines(terms: Terms) -> List<Text> {
@@ -177,4 +177,61 @@ test "the totals are blamed just when giving up every promise wouldn't help" {
   }
 
   expect totals_blamed >= least_totals and promises_blamed >= least_promises
+}
+
+fn majority_lines(terms: Terms) -> List<Text> {
+  explain_majorities(terms, rounding.new_table(terms)).lines().map(line => "{line}")
+}
+
+test "a single majority is refused in the same form, and its name can't add a line" {
+  (size, figures) = each((0, "1 of 0"), (1, "1 of 1"), (8, "5 of 8"))
+  case = model.Case {
+    strengths: [9, 1],
+    sizes: [size],
+    promises: [],
+    government: [1],
+    required: [0],
+  }
+
+  text = governed_listing(case).replace(`"C1"`, `"Home\nAffairs"`)
+  expect majority_lines(Terms.ask_old_module(Chamber.read(text))) == [
+    "no new table: the required majorities can't all be kept",
+    "These can't be had together:",
+    "  {figures} places on Home\u{fffd}Affairs",
+  ]
+}
+
+test "the majorities that are blamed conflict, with none to spare" {
+  var several = 0, spared = 0, promises_blamed = 0
+  for seed in 0..3000 {
+    drawn = model.governed_case(seed)
+    case = model.Case { ..drawn, required: drawn.required + drawn.wanted, wanted: [] }
+    terms = governed_terms(case)
+    fair = case.fair_tables(terms.totals)
+    if fair.is_empty() or not case.having(fair, case.required).is_empty() { continue }
+
+    lines = majority_lines(terms)
+    listed = case.required.sorted().filter(c => lines.any(line => line.ends_with(" C{c + 1}")))
+    expect case.having(fair, listed).is_empty()
+    for c in listed {
+      expect not case.having(fair, listed.filter(other => other != c)).is_empty()
+    }
+
+    var expected: List<Text> = [blames_majorities, "These can't be had together:"]
+    for c in listed {
+      expected.push("  {case.needed(c)} of {case.sizes[c]} places on C{c + 1}")
+    }
+
+    unpromised = model.Case { ..case, promises: [] }.fair_tables(terms.totals)
+    if not case.having(unpromised, listed).is_empty() {
+      expected.push("These could be had without the promises.")
+      promises_blamed += 1
+    }
+
+    expect lines == expected
+    if listed.size > 1 { several += 1 }
+    if listed.size < case.required.size { spared += 1 }
+  }
+
+  expect several > 100 and spared > 100 and promises_blamed > 100
 }
