@@ -6,12 +6,12 @@ import cli
 import glue
 import io
 import ./chamber { Chamber, Table, is_read_from }
-import ./majorities
+import ./majorities { is_best }
 import ./obstacle { Obstacle }
 import ./refusal
 import ./report
 import ./rounding
-import ./rules { is_closest_with, is_impossible, is_possible_with }
+import ./rules { is_impossible, is_possible_with }
 import ./terms { Terms, WrongFigures, is_from_old_module }
 
 // Rounds each party's share of each committee, across all the committees at once.
@@ -31,7 +31,7 @@ claim before report.comparison(agreed, table) {
 }
 
 claim before report.comparison(agreed, table) {
-  is_what_was_asked(agreed) and is_closest_with(agreed, agreed.chamber.government.required, table)
+  is_what_was_asked(agreed) and is_best(agreed, table)
 }
 
 claim never uses Stdout except [io.write_stdout, cli.read, cli.report]  // cli prints the help.

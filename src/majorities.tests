@@ -1,3 +1,4 @@
+import random
 import ./model
 import ./obstacle { Obstacle }
 import ./samples { governed_terms }
@@ -8,7 +9,7 @@ test "the table is the best with the majorities that the slow model keeps" {
     case = model.governed_case(seed)
     terms = governed_terms(case)
     closest = rounding.new_table(terms) catch Obstacle(_) { continue }
-    allowed = case.having(case.fair_tables(terms.totals), case.required)
+    allowed = case.finalists(case.fair_tables(terms.totals))
     table = best_table(terms, closest) else {
       expect allowed.is_empty()
       refused += 1
@@ -22,4 +23,45 @@ test "the table is the best with the majorities that the slow model keeps" {
   }
 
   expect refused > 100 and changed > 100
+}
+
+test "a wanted majority isn't given up for two less important ones" {
+  // A and B have 8 places in all, and at least 2 on each committee. A majority on C1 takes two
+  // more, and on each of the others one more.
+  case = model.Case { strengths: [1, 1, 1, 1], sizes: [6, 5, 5], promises: [], government: [0, 1] }
+  (wanted, kept) = each(([0, 1, 2], [true, false, false]), ([1, 0, 2], [false, true, true]))
+  terms = governed_terms(model.Case { ..case, wanted })
+  table = best_table(terms, rounding.new_table(terms)) else panic("nothing is required")
+  expect [0, 1, 2].map(c => case.has_majority(table, c)) == kept
+}
+
+// These are too large for the model, but each search panics unless its answer passes the checks.
+test "on chambers of a real size, just the majorities that were kept can be required" (seed: u64) {
+  var rng = random.new(seed), strengths = List<Int>(), sizes = List<Int>()
+  strongest = [3, 300, 30_000_000_000][rng.below(3)]
+  for _ in 0..2 + rng.below(12) { strengths.push(1 + rng.below(strongest)) }
+  for _ in 0..10 + rng.below(30) { sizes.push(rng.below(30)) }
+
+  // The last party makes the two sides equal.
+  var government = List.filled_by(strengths.size, p => p).filter(p => p % 2 == 0)
+  lead = 2 * government.sum(p => strengths[p]) - strengths.sum()
+  if lead < 0 { government.push(strengths.size) }
+  strengths.push(lead.abs())
+
+  var wanted = List.filled_by(sizes.size, c => c)
+  rng.shuffle(edit wanted)
+  case = model.Case { strengths, sizes, promises: [], government, wanted }
+  terms = governed_terms(case)
+  closest = rounding.new_table(terms) catch Obstacle(_) { return }
+  table = best_table(terms, closest) else panic("nothing is required")
+
+  kept = wanted.filter(c => case.has_majority(table, c))
+  again = best_table(governed_terms(model.Case { ..case, required: kept, wanted: [] }), closest)
+  expect again.map(other => case.score(other, terms.old_table))
+    == case.score(table, terms.old_table)
+
+  lost = wanted.filter(c => not kept.has(c)).last() else return
+  greedy = governed_terms(model.Case { ..case, required: kept + [lost], wanted: [] })
+  expect best_table(greedy, closest) is none
+  expect conflict(greedy, closest).has(lost)
 }

@@ -190,3 +190,14 @@ pub fn Case.needed(self, c: Int) -> Int {
 pub fn Case.having(self, tables: [List<List<Int>>], committees: [Int]) -> List<List<List<Int>>> {
   tables.filter(table => committees.all(c => @has_majority(table, c)))
 }
+
+// The fair tables that closeness has to choose among.
+pub fn Case.finalists(self, fair: [List<List<Int>>]) -> List<List<List<Int>>> {
+  var tables = @having(fair, @required)
+  for c in @wanted {
+    narrower = @having(tables, [c])
+    if not narrower.is_empty() { tables = narrower }
+  }
+
+  tables
+}

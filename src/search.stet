@@ -69,7 +69,7 @@ pub fn closest_table(terms: Terms) -> (Table, Prices) {
 // Returns the closest table that has these majorities, with the prices that vouch for it, or fails
 // with a Shortage. `start` has to be the closest table that has some of them, or none of them.
 pub fn closest_with(terms: Terms, majorities: [Int], start: Table) -> (Table, Prices) {
-  var draft = Draft { table: start, choices: [], party_count: terms.totals.size }
+  var draft = Draft { table: copy start, choices: [], party_count: terms.totals.size }
   for c, row in start {
     var choices = open_choices(terms, c)
     for edit choice in choices {
