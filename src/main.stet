@@ -1,7 +1,7 @@
 // fair-shares FILE
 //
 // Reads a chamber's parties, committees, promises and government, and prints the exact shares, the
-// old table, the new one and the exchanges between them.
+// old table, the new one, the exchanges between them and the government's majorities.
 import cli
 import glue
 import io
@@ -23,14 +23,15 @@ Options is cli.Cli { file as "FILE" }
 
 // All that's published is the report on a new table that has been made and checked.
 claim before io.write_stdout(text) {
-  any report.comparison(_, _) returned made { made.bytes == text }
+  any report.comparison(_, _, _) returned made { made.bytes == text }
 }
 
-claim before report.comparison(agreed, table) {
-  majorities.best_table(agreed, _) returned some(table)
+claim before report.comparison(agreed, table, closest) {
+  rounding.new_table(agreed) returned closest
+    and majorities.best_table(agreed, closest) returned some(table)
 }
 
-claim before report.comparison(agreed, table) {
+claim before report.comparison(agreed, table, _) {
   is_what_was_asked(agreed) and is_best(agreed, table)
 }
 
@@ -99,7 +100,7 @@ fn main() -> u8 {
     return 1
   }
 
-  io.write_stdout(report.comparison(agreed, table)) catch e {
+  io.write_stdout(report.comparison(agreed, table, closest)) catch e {
     return io.report(3, "fair-shares: the output is incomplete: {e}")
   }
 

@@ -3,7 +3,7 @@ import system { FakeDisk, FakeEnv, FakeLog, FakeStdout }
 import server/scenarios { CommandResult, run_command }
 import ./old_module { OldModule }
 import ./model { Case }
-import ./samples { Source, draw, listing, party_name }
+import ./samples { Source, draw, governed_listing, governed_terms, listing, party_name }
 
 // Runs a test's commands on a machine that has this text in the file in.json.
 fn with_input(text: Str, scene: fn()) {
@@ -165,6 +165,66 @@ test "the exit code and every printed word agree with the slow model" with scena
   )
 
   for words in ["\n* ", "\n! ", "\n2  ", "No exchanges", "agreed totals", "promised places"] {
+    expect outputs.count(output => output.contains(words)) >= 5
+  }
+}
+
+fn expected_government(case: Case, fair: [Table], old_table: Table, table: Table) -> Text {
+  var text = "Government Needed Old New Asked Majority\n"
+  for c in 0..case.sizes.size {
+    text.add("C{c + 1} {case.needed(c)} ")
+    for held in [old_table[c], table[c]] { text.add("{case.government.sum(p => held[p])} ") }
+    text.add(match (case.required.has(c), case.wanted.has(c), case.has_majority(table, c)) {
+      (true, _, _) => "required yes\n"
+      (_, true, true) => "wanted yes\n"
+      (_, true, false) if case.having(fair, [c]).is_empty() => "wanted impossible\n"
+      (_, true, false) => "wanted outranked\n"
+      (_, _, true) => "- yes\n"
+      else => "- no\n"
+    })
+  }
+
+  least = fair.map(other => case.score(other, old_table).0).min() else panic("there's a table")
+  added = as_places(case, case.score(table, old_table).0 - least)
+  text + "The majorities add {added} to the distance.\n"
+}
+
+test "with a government, the exit code and the report agree with the slow model" with scenarios {
+  var outputs = List<Text>()
+  with_input(
+    "",
+    () => for seed in 0..500 {
+      case = model.governed_case(seed)
+      agreed = governed_terms(case)
+      scenarios.write_file("in.json", governed_listing(case))
+      CommandResult { exit_code, stdout, stderr } = run_command("in.json")
+      outputs.push(stdout + stderr)
+
+      fair = case.fair_tables(agreed.totals)
+      finalists = case.finalists(fair)
+      if fair.is_empty() {
+        scenarios.write_file("in.json", listing(case.strengths, case.sizes, case.promises))
+        expect run_command("in.json") == CommandResult { exit_code, stdout, stderr }
+      }
+
+      if finalists.is_empty() {
+        expect exit_code == 1 and stdout == ""
+        expect stderr.contains("the required majorities") == not fair.is_empty()
+        continue
+      }
+
+      printed = words_in(stdout)
+      expect exit_code == 0 and stderr == "" and printed.size == 5
+      table = after_exchanges(agreed.old_table, agreed.totals, printed[3])
+      expect finalists.has(table)
+      expect case.score(table, agreed.old_table)
+        == finalists.map(other => case.score(other, agreed.old_table)).min()
+      expect [printed[2]] == words_in(expected_table(case, "New table", table))
+      expect [printed[4]] == words_in(expected_government(case, fair, agreed.old_table, table))
+    },
+  )
+
+  for words in ["required  yes", "outranked", "impossible", "together:", "promised places"] {
     expect outputs.count(output => output.contains(words)) >= 5
   }
 }

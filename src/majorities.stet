@@ -76,6 +76,24 @@ pub proof fn no_majority_is_wasted(terms: Terms, table: Table, rival: Table) {
   }
 }
 
+// Whether a table has a majority on a committee, or why not if one was wanted there.
+pub type Verdict = yes | no | outranked | impossible
+
+pub spec fn verdict_of(terms: Terms, table: Table, c: Int) -> Verdict {
+  if controls(terms.chamber, table, c) { return :yes }
+  if not terms.chamber.government.wanted.has(c) { return :no }
+  is_possible = any other: Table { is_fair(terms, other) and controls(terms.chamber, other, c) }
+  if is_possible { :outranked } else { :impossible }
+}
+
+pub fn verdict(terms: Terms, table: Table, closest: Table, c: Int) -> Verdict {
+  claim result == verdict_of(terms, table, c)
+
+  if rules.margin(terms.chamber, table, c) >= 0 { return :yes }
+  if not terms.chamber.government.wanted.has(c) { return :no }
+  if with_majorities(terms, [c], closest) is none { :impossible } else { :outranked }
+}
+
 // These are required committees, in the chamber's order. They can't all be had, but they could be
 // if any one were left out.
 pub spec fn is_conflict(terms: Terms, committees: [Int]) -> Bool {

@@ -2,19 +2,22 @@
 import unicode
 import ./chamber { Chamber, Table }
 import ./exchanges { Exchange, lead_to }
+import ./majorities
 import ./report_rules {
   as_entry, as_places, has_ends, party_distance, shows_distances, shows_entries, shows_exchanges,
-  shows_heading, shows_moves, shows_shares, shows_shares_of, shows_table, shows_totals,
+  shows_government, shows_heading, shows_majority, shows_moves, shows_shares, shows_shares_of,
+  shows_table, shows_totals,
 }
-import ./rules { error, row_distance }
+import ./rules { distance, error, government_places, row_distance, smallest_majority }
 import ./terms { Terms, adds_up, has_shape }
 
 type Thousandths = Decimal(3)
 
 const no_exchanges = "No exchanges: the tables are the same.\n"
 
-pub fn comparison(terms: Terms, new_table: Table) -> Text {
-  proved require adds_up(terms.chamber, terms.totals, new_table)
+// `closest` is the table that would be chosen if there were no government.
+pub fn comparison(terms: Terms, new_table: Table, closest: Table) -> Text {
+  proved require adds_up(terms.chamber, terms.totals, new_table), has_shape(terms.chamber, closest)
 
   // Each table is under its own title, and the exchanges are those from the old one to the new.
   claim any exchanges.between(_, _) returned steps {
@@ -28,6 +31,7 @@ pub fn comparison(terms: Terms, new_table: Table) -> Text {
           + table_section(terms, "New table", new_table)
           + "\n"
           + exchanges_section(terms, steps)
+          + ending(terms, new_table, closest)
   }
 
   sections = [
@@ -36,7 +40,68 @@ pub fn comparison(terms: Terms, new_table: Table) -> Text {
     table_section(terms, "New table", new_table),
     exchanges_section(terms, exchanges.between(terms.old_table, new_table)),
   ]
-  sections.join("\n")
+  sections.join("\n") + ending(terms, new_table, closest)
+}
+
+// If there's a government, the report ends with a blank line and its section.
+fn ending(terms: Terms, new_table: Table, closest: Table) -> Text {
+  proved require has_shape(terms.chamber, new_table), has_shape(terms.chamber, closest)
+  claim if terms.chamber.government.parties.is_empty() {
+    result == ""
+  } else {
+    any unicode.format_table(rows, _) returned text {
+      shows_government(rows, terms, new_table)
+        and result == "\n" + text + cost_line(terms, new_table, closest)
+    }
+  }
+
+  if terms.chamber.government.parties.is_empty() { return "" }
+
+  var rows: List<List<Text>> = [["Government", "Needed", "Old", "New", "Asked", "Majority"]]
+  for c in 0..new_table.size {
+    invariant rows.size == c + 1
+    invariant rows[0] == ["Government", "Needed", "Old", "New", "Asked", "Majority"]
+    invariant every done in 0..c { shows_majority(rows[done + 1], terms, new_table, done) }
+
+    rows.push(majority_line(terms, new_table, closest, c))
+  }
+
+  text = unicode.format_table(rows, [:left, :right, :right, :right])
+  "\n" + text + cost_line(terms, new_table, closest)
+}
+
+fn majority_line(terms: Terms, new_table: Table, closest: Table, c: Int) -> List<Text> {
+  claim shows_majority(result, terms, new_table, c)
+
+  chamber = terms.chamber
+  asked = if chamber.government.required.has(c) {
+    "required"
+  } else if chamber.government.wanted.has(c) {
+    "wanted"
+  } else {
+    "-"
+  }
+
+  [
+    chamber.committees[c].name,
+    "{smallest_majority(chamber, c)}",
+    "{government_places(chamber, terms.old_table[c])}",
+    "{government_places(chamber, new_table[c])}",
+    asked,
+    majorities.verdict(terms, new_table, closest, c).name,
+  ]
+}
+
+fn cost_line(terms: Terms, new_table: Table, closest: Table) -> Text {
+  proved require has_shape(terms.chamber, new_table), has_shape(terms.chamber, closest)
+  spec added = distance(terms, new_table) - distance(terms, closest)
+  claim if added >= 0 {
+    result.bytes
+      == "The majorities add ".bytes + as_places(terms.chamber, added) + " to the distance.\n".bytes
+  }
+
+  amount = party_distances(terms, new_table).sum() - party_distances(terms, closest).sum()
+  "The majorities add {in_places(terms, amount)} to the distance.\n"
 }
 
 fn shares_section(terms: Terms) -> Text {
@@ -182,6 +247,16 @@ fn distance_line(terms: Terms, table: Table) -> List<Text> {
   proved require has_shape(terms.chamber, table)
   claim shows_distances(result, terms, table)
 
+  distances = party_distances(terms, table)
+  cells = distances.map(sum => in_places(terms, sum))
+  line("Distance", cells, in_places(terms, distances.sum()))
+}
+
+fn party_distances(terms: Terms, table: Table) -> List<Int> {
+  proved require has_shape(terms.chamber, table)
+  claim result.size == terms.totals.size, result.sum() == distance(terms, table)
+  claim every p, sum in result { sum == party_distance(terms.chamber, table, p, table.size) }
+
   var distances = List.filled(terms.totals.size, 0)
   for c, row in table {
     invariant every p, sum in distances { sum == party_distance(terms.chamber, table, p, c) }
@@ -201,8 +276,7 @@ fn distance_line(terms: Terms, table: Table) -> List<Text> {
     }
   }
 
-  cells = distances.map(sum => in_places(terms, sum))
-  line("Distance", cells, in_places(terms, distances.sum()))
+  distances
 }
 
 // Writes an amount that's in the units of `terms.shares` as a number of places.

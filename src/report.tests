@@ -1,4 +1,5 @@
-import ./samples { listing, terms_of }
+import ./model { Case }
+import ./samples { governed_listing, governed_terms, listing, terms_of }
 
 test "the shares are shown to three decimal places" {
   expect shares_section(terms_of([2, 1], [3, 4])) == """
@@ -36,7 +37,7 @@ test "the largest distance that the limits allow is exact" {
 
 test "a table that hasn't changed has no exchanges" {
   terms = terms_of([2, 1], [3, 4])
-  expect comparison(terms, terms.old_table)
+  expect comparison(terms, terms.old_table, terms.old_table)
     .ends_with("\n\nNo exchanges: the tables are the same.\n")
 }
 
@@ -51,7 +52,8 @@ test "wide names keep the columns in line, and a name can't add a line" {
     .replace(`"A"`, `"自由民主党"`)
     .replace(`"C1"`, `"Home\nAffairs"`)
   terms = Terms.ask_old_module(Chamber.read(text))
-  expect comparison(terms, [[2, 2], [3, 1]]).ends_with("""
+  table: Table = [[2, 2], [3, 1]]
+  expect comparison(terms, table, table).ends_with("""
     New table     自由民主党      B    All
     Home\u{fffd}Affairs           2      2      4
     C2                     3      1      4
@@ -66,7 +68,7 @@ test "wide names keep the columns in line, and a name can't add a line" {
 }
 
 test "a chamber with no committees has a report" {
-  expect comparison(terms_of([1], []), []).starts_with("""
+  expect comparison(terms_of([1], []), [], []).starts_with("""
     Exact shares      A  All
     Total         0.000    0
     Agreed total      0    0
@@ -76,4 +78,21 @@ test "a chamber with no committees has a report" {
     Distance   0.000  0.000
 
     """)
+}
+
+test "a government with no committees has a section" {
+  terms = governed_terms(Case { strengths: [1], sizes: [], promises: [], government: [0] })
+  expect ending(terms, [], []) == """
+
+    Government  Needed  Old  New  Asked  Majority
+    The majorities add 0.000 to the distance.
+
+    """
+}
+
+test "a name can't add a line to the government's section" {
+  case = Case { strengths: [1], sizes: [3], promises: [], government: [0] }
+  terms = Terms.ask_old_module(Chamber.read(governed_listing(case).replace("C1", `Home\nAffairs`)))
+  expect ending(terms, [[3]], [[3]]).lines()[2]
+    == "Home\u{fffd}Affairs       2    3    3  -      yes"
 }

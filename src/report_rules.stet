@@ -1,7 +1,8 @@
 // What each part of the report has to say, as rows of cells before their columns are lined up.
 import ./chamber { Chamber, Table }
 import ./exchanges { Exchange, Move }
-import ./rules { distance, error }
+import ./majorities { verdict_of }
+import ./rules { distance, error, governing }
 import ./terms { Terms }
 
 // Below the heading there's a row for each committee, then the exact totals and the agreed ones.
@@ -114,4 +115,30 @@ spec fn shows_move(row: [Text], chamber: Chamber, move: Move) -> Bool {
     and (chamber.committees.get(move.committee) is some(committee) and row[1] == committee.name)
     and (chamber.parties.get(move.from) is some(giver) and row[2] == giver.name)
     and (chamber.parties.get(move.to) is some(taker) and row[3] == taker.name)
+}
+
+// Below the heading there's a row for each committee, in order, and nothing else.
+pub spec fn shows_government(rows: [List<Text>], terms: Terms, table: Table) -> Bool {
+  rows.size == table.size + 1
+    and rows[0] == ["Government", "Needed", "Old", "New", "Asked", "Majority"]
+    and every c in 0..table.size { shows_majority(rows[c + 1], terms, table, c) }
+}
+
+pub spec fn shows_majority(row: [Text], terms: Terms, table: Table, c: Int) -> Bool {
+  chamber = terms.chamber
+  committee = chamber.committees.get(c) else return false
+  old_row = terms.old_table.get(c) else return false
+  new_row = table.get(c) else return false
+  row.size == 6
+    and row[0] == committee.name
+    and row[1].bytes == signed_decimal((committee.size + 1).ceil_div(2))
+    and row[2].bytes == signed_decimal(governing(chamber, old_row, old_row.size))
+    and row[3].bytes == signed_decimal(governing(chamber, new_row, new_row.size))
+    and row[4] == as_asked(chamber, c)
+    and row[5] == verdict_of(terms, table, c).name
+}
+
+spec fn as_asked(chamber: Chamber, c: Int) -> Str {
+  if chamber.government.required.has(c) { return "required" }
+  if chamber.government.wanted.has(c) { "wanted" } else { "-" }
 }
