@@ -82,6 +82,7 @@ pub Mistake is Shown {
 // The chamber has the file's parties and committees, in order, and just the file's promises and
 // government.
 pub spec fn is_read_from(chamber: Chamber, text: [u8]) -> Bool {
+  opaque
   any listing: Listing {
     json.means_strictly(json.unmarked(text), listing)
       and chamber.parties == listing.parties

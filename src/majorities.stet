@@ -2,7 +2,7 @@
 // `closest`, the table that would be chosen if there were no government.
 import ./chamber { Table }
 import ./rounding { with_majorities }
-import ./rules { controls, distance, is_fair, is_fair_with, is_possible_with }
+import ./rules { controls, distance, is_closest_with, is_fair, is_fair_with, is_possible_with }
 import ./terms { Terms }
 
 // The table is fair and has every required majority. It has each wanted one that can be had along
@@ -34,6 +34,19 @@ spec fn keeps_up(terms: Terms, rival: Table, table: Table, count: Int) -> Bool {
     }
 }
 
+// No fair table has the wanted majority at this rank, along with the required ones and the more
+// important ones that were kept.
+spec fn is_out_of_reach(terms: Terms, kept: [Int], rank: Int) -> Bool {
+  chamber = terms.chamber
+  chamber.government.wanted.get(rank) is some(c) and every rival: Table {
+    not (is_fair_with(terms, chamber.government.required, rival)
+      and controls(chamber, rival, c)
+      and every higher, k in chamber.government.wanted {
+        if higher < rank and kept.has(k) { controls(chamber, rival, k) }
+      })
+  }
+}
+
 // Returns none if the required majorities can't all be had.
 pub fn best_table(terms: Terms, closest: Table) -> Table? {
   claim if result is some(table) {
@@ -45,12 +58,77 @@ pub fn best_table(terms: Terms, closest: Table) -> Table? {
   government = terms.chamber.government
   var kept = copy government.required
   var table = try with_majorities(terms, kept, closest)
-  for c in government.wanted {
-    table = with_majorities(terms, copy kept + [c], table) else continue
-    kept.push(c)
+  for rank, c in government.wanted {
+    invariant is_closest_with(terms, kept, table)
+    invariant every required in government.required { kept.has(required) }
+    invariant were_asked(terms, kept, rank)
+    invariant every done in 0..rank {
+      kept.has(government.wanted[done]) or is_out_of_reach(terms, kept, done)
+    }
+
+    more = copy kept + [c]
+    table = with_majorities(terms, more, table) else {
+      proof passed_over(terms, kept, more, rank)
+      continue
+    }
+
+    proof still_out_of_reach(terms, kept, more, rank)
+    kept = more
   }
 
+  proof kept_is_best(terms, kept, table)
   table
+}
+
+// Each of the kept committees is required, or is among the first `count` wanted ones.
+spec fn were_asked(terms: Terms, kept: [Int], count: Int) -> Bool {
+  government = terms.chamber.government
+  every k in kept {
+    government.required.has(k) or any rank, c in government.wanted { rank < count and c == k }
+  }
+}
+
+proof fn passed_over(terms: Terms, kept: [Int], more: [Int], rank: Int) {
+  require 0 <= rank < terms.chamber.government.wanted.size, were_asked(terms, kept, rank)
+  require more == kept + [terms.chamber.government.wanted[rank]], not is_possible_with(terms, more)
+  claim is_out_of_reach(terms, kept, rank)
+
+  spec chamber = terms.chamber
+  prove every rival: Table {
+    if is_fair_with(terms, chamber.government.required, rival)
+        and controls(chamber, rival, chamber.government.wanted[rank])
+        and every higher, k in chamber.government.wanted {
+          if higher < rank and kept.has(k) { controls(chamber, rival, k) }
+        } {
+      is_fair_with(terms, more, rival)
+    }
+  } by {
+    prove every k in kept { controls(chamber, rival, k) }
+  }
+}
+
+proof fn still_out_of_reach(terms: Terms, kept: [Int], more: [Int], count: Int) {
+  require every k in kept { more.has(k) }
+  claim every rank in 0..count {
+    if is_out_of_reach(terms, kept, rank) { is_out_of_reach(terms, more, rank) }
+  }
+}
+
+proof fn kept_is_best(terms: Terms, kept: [Int], table: Table) {
+  require is_closest_with(terms, kept, table)
+  require every c in terms.chamber.government.required { kept.has(c) }
+  require were_asked(terms, kept, terms.chamber.government.wanted.size)
+  require every rank, c in terms.chamber.government.wanted {
+    kept.has(c) or is_out_of_reach(terms, kept, rank)
+  }
+
+  claim is_best(terms, table)
+
+  prove every rival: Table {
+    if keeps_up(terms, rival, table, terms.chamber.government.wanted.size) {
+      is_fair_with(terms, kept, rival)
+    }
+  }
 }
 
 // What the whip could complain of never happens in the best table.
@@ -98,9 +176,15 @@ pub fn verdict(terms: Terms, table: Table, closest: Table, c: Int) -> Verdict {
 // if any one were left out.
 pub spec fn is_conflict(terms: Terms, committees: [Int]) -> Bool {
   (every c in committees { terms.chamber.government.required.has(c) })
-    and (every at in 1..committees.size { committees[at - 1] < committees[at] })
+    and is_rising(committees)
     and not is_possible_with(terms, committees)
     and every c in committees { is_possible_without(terms, committees, c) }
+}
+
+spec fn is_rising(numbers: [Int]) -> Bool {
+  every at, number in numbers {
+    every earlier in 0..at { numbers[earlier] < number }
+  }
 }
 
 spec fn is_possible_without(terms: Terms, committees: [Int], left_out: Int) -> Bool {
@@ -116,12 +200,50 @@ pub fn conflict(terms: Terms, closest: Table) -> List<Int> {
   claim is_conflict(terms, result)
 
   count = terms.chamber.committees.size
-  var listed = List.filled_by(count, c => c).filter(c => terms.chamber.government.required.has(c))
+  committees = List.filled_by(count, c => c)
+  var listed = committees.filter(c => terms.chamber.government.required.has(c))
+  prove every c in terms.chamber.government.required { committees[c] == c }
+  prove every c in terms.chamber.government.required { listed.has(c) }
+  proof fewer_are_possible(terms, terms.chamber.government.required, listed)
   for c in reverse 0..count {
+    invariant every k in listed { terms.chamber.government.required.has(k) }
+    invariant is_rising(listed)
+    invariant not is_possible_with(terms, listed)
+    invariant every k in listed { k < c or is_possible_without(terms, listed, k) }
+
     if not listed.has(c) { continue }
     rest = listed.filter(other => other != c)
-    if with_majorities(terms, rest, closest) is none { listed = rest }
+    if with_majorities(terms, rest, closest) is none {
+      prove every k in rest { k < c or is_possible_without(terms, rest, k) } by {
+        fewer_are_possible_without(terms, rest, listed, k)
+      }
+
+      listed = rest
+    } else {
+      proof possible_without(terms, listed, rest, c)
+    }
   }
 
   listed
+}
+
+proof fn fewer_are_possible(terms: Terms, fewer: [Int], more: [Int]) {
+  require every c in fewer { more.has(c) }
+  claim if is_possible_with(terms, more) { is_possible_with(terms, fewer) }
+
+  prove every table: Table {
+    if is_fair_with(terms, more, table) { is_fair_with(terms, fewer, table) }
+  }
+}
+
+proof fn fewer_are_possible_without(terms: Terms, fewer: [Int], more: [Int], left_out: Int) {
+  require every c in fewer { more.has(c) }
+  claim if is_possible_without(terms, more, left_out) {
+    is_possible_without(terms, fewer, left_out)
+  }
+}
+
+proof fn possible_without(terms: Terms, listed: [Int], rest: [Int], left_out: Int) {
+  require every c in listed { c == left_out or rest.has(c) }, is_possible_with(terms, rest)
+  claim is_possible_without(terms, listed, left_out)
 }

@@ -63,6 +63,13 @@ fn are_possible_unpromised(terms: Terms, committees: [Int]) -> Bool {
   }
 
   unpromised = terms.without_promises()
+  prove every table: Table { is_fair(unpromised, table) == is_rounding(terms, table) }
+  prove every table: Table {
+    every c in committees {
+      rules.controls(unpromised.chamber, table, c) == rules.controls(terms.chamber, table, c)
+    }
+  }
+
   closest = rounding.new_table(unpromised) catch Obstacle(_) { return false }
   rounding.with_majorities(unpromised, committees, closest) is not none
 }
