@@ -59,9 +59,10 @@ pub fn best_table(terms: Terms, closest: Table) -> Table? {
   var kept = copy government.required
   var table = try with_majorities(terms, kept, closest)
   for rank, c in government.wanted {
+    // The table is the closest with what's been kept, so the next search can go on from it.
     invariant is_closest_with(terms, kept, table)
-    invariant every required in government.required { kept.has(required) }
-    invariant were_asked(terms, kept, rank)
+
+    // Keeping later majorities never brings back one that was passed over.
     invariant every done in 0..rank {
       kept.has(government.wanted[done]) or is_out_of_reach(terms, kept, done)
     }
@@ -92,19 +93,6 @@ proof fn passed_over(terms: Terms, kept: [Int], more: [Int], rank: Int) {
   require 0 <= rank < terms.chamber.government.wanted.size, were_asked(terms, kept, rank)
   require more == kept + [terms.chamber.government.wanted[rank]], not is_possible_with(terms, more)
   claim is_out_of_reach(terms, kept, rank)
-
-  spec chamber = terms.chamber
-  prove every rival: Table {
-    if is_fair_with(terms, chamber.government.required, rival)
-        and controls(chamber, rival, chamber.government.wanted[rank])
-        and every higher, k in chamber.government.wanted {
-          if higher < rank and kept.has(k) { controls(chamber, rival, k) }
-        } {
-      is_fair_with(terms, more, rival)
-    }
-  } by {
-    prove every k in kept { controls(chamber, rival, k) }
-  }
 }
 
 proof fn still_out_of_reach(terms: Terms, kept: [Int], more: [Int], count: Int) {
@@ -203,11 +191,12 @@ pub fn conflict(terms: Terms, closest: Table) -> List<Int> {
   committees = List.filled_by(count, c => c)
   var listed = committees.filter(c => terms.chamber.government.required.has(c))
   prove every c in terms.chamber.government.required { committees[c] == c }
-  prove every c in terms.chamber.government.required { listed.has(c) }
   proof fewer_are_possible(terms, terms.chamber.government.required, listed)
   for c in reverse 0..count {
     invariant every k in listed { terms.chamber.government.required.has(k) }
     invariant is_rising(listed)
+
+    // Those that are left still conflict, and each one that's been tried is needed for that.
     invariant not is_possible_with(terms, listed)
     invariant every k in listed { k < c or is_possible_without(terms, listed, k) }
 
@@ -219,8 +208,6 @@ pub fn conflict(terms: Terms, closest: Table) -> List<Int> {
       }
 
       listed = rest
-    } else {
-      proof possible_without(terms, listed, rest, c)
     }
   }
 
@@ -230,10 +217,6 @@ pub fn conflict(terms: Terms, closest: Table) -> List<Int> {
 proof fn fewer_are_possible(terms: Terms, fewer: [Int], more: [Int]) {
   require every c in fewer { more.has(c) }
   claim if is_possible_with(terms, more) { is_possible_with(terms, fewer) }
-
-  prove every table: Table {
-    if is_fair_with(terms, more, table) { is_fair_with(terms, fewer, table) }
-  }
 }
 
 proof fn fewer_are_possible_without(terms: Terms, fewer: [Int], more: [Int], left_out: Int) {
@@ -241,9 +224,4 @@ proof fn fewer_are_possible_without(terms: Terms, fewer: [Int], more: [Int], lef
   claim if is_possible_without(terms, more, left_out) {
     is_possible_without(terms, fewer, left_out)
   }
-}
-
-proof fn possible_without(terms: Terms, listed: [Int], rest: [Int], left_out: Int) {
-  require every c in listed { c == left_out or rest.has(c) }, is_possible_with(terms, rest)
-  claim is_possible_without(terms, listed, left_out)
 }

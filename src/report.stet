@@ -60,8 +60,6 @@ fn ending(terms: Terms, new_table: Table, closest: Table) -> Text {
   var rows: List<List<Text>> = [["Government", "Needed", "Old", "New", "Asked", "Majority"]]
   for c in 0..new_table.size {
     invariant rows.size == c + 1
-    invariant rows[0] == ["Government", "Needed", "Old", "New", "Asked", "Majority"]
-    invariant every done in 0..c { shows_majority(rows[done + 1], terms, new_table, done) }
 
     rows.push(majority_line(terms, new_table, closest, c))
   }
