@@ -3,7 +3,8 @@
 Rounds party shares across all committees at once. The old Python module, in legacy/, still gives
 the exact shares, each party's agreed total and the old table. This command makes a new table in
 which every committee is filled, every party has its total, every entry is its share rounded up or
-down, and every promise is kept. Of all such tables it picks the closest to the exact shares.
+down, and every promise is kept. Of all such tables it picks the closest to the exact shares,
+after any majorities that the government asks for.
 
 ## Running it
 Building needs Stet, Python 3.11 or later and a C compiler. Keep tmp/main.foreign beside the program.
@@ -40,10 +41,41 @@ If no table is possible, it prints none, and says why on standard error:
       1 place for Island on Health
       1 place for Island on Fisheries
 
+### The government's majorities
+The file may also name a government, and the committees where its parties together should hold more
+than half of the places. Either list of committees may be empty or left out.
+
+    "government": {"parties": ["Labour", "Green"], "required": ["Justice"], "wanted": ["Finance", "Health"]}
+
+Every required committee has a majority, or there's no table. The wanted ones are tried in order,
+most important first, and each is kept if it can be had with those before it that were kept, and the
+required ones. Closeness comes last. The report then ends with a section like this:
+
+    Government  Needed  Old  New  Asked     Majority
+    Finance          7    7    6  wanted    outranked
+    Health           4    4    4  wanted    yes
+    Justice          8    7    8  required  yes
+    Fisheries        6    5    5  wanted    impossible
+    Petitions        4    3    3  -         no
+    The majorities add 1.240 to the distance.
+
+Needed is the smallest majority, and Old and New are the government's places in each table. A wanted
+majority is `impossible` if it couldn't be had even alone, and `outranked` if others took priority.
+
+If there would be a table but for the required majorities, the refusal lists some that conflict,
+with none to spare. It adds a line if those could be had without the promises.
+
+    fair-shares: no new table: the required majorities can't all be kept
+    These can't be had together:
+      7 of 13 places on Finance
+      4 of 7 places on Health
+      8 of 14 places on Justice
+
+### Exit codes and speed
 | Exit code | Meaning |
 |-|-|
 | 0 | The new table was printed. |
-| 1 | No table is possible. |
+| 1 | No table is possible, or none with the required majorities. |
 | 2 | The command line or the file is wrong, or Python couldn't start, as when main.foreign is missing. |
 | 3 | The output couldn't be written. |
 | 4 | The old module raised an exception, or its figures don't add up. |
@@ -52,6 +84,11 @@ If no table is possible, it prints none, and says why on standard error:
 Sixty committees and a dozen parties take a twentieth of a second. The time grows with the square
 of the table: 99 committees and 700 equal parties take 20 seconds, and 2,000 committees and 70
 parties about a minute.
+
+With a majority asked for on every committee, sixty committees and a dozen parties take about a
+tenth of a second at most. 400 committees and 40 parties take 2 seconds if they're all wanted. The
+slowest job is to list a long conflict: if those are all required, and 360 of them conflict, the
+refusal takes a minute and a half.
 
 ## How far to trust it
 A table is *fair* if it fills every committee, gives every party its total, has each share rounded
@@ -64,17 +101,23 @@ checks that a party's total is near its share of all the places.
 **Checked on every run, by checks that are proved to be enough.** If one of them fails, the
 command prints no table. It exits with 4 for the first, and panics with 101 for the others.
 - Python's shares are exact, and its table adds up to the committees' sizes and its own totals.
-- The new table is fair, and no other fair table is closer to the exact shares.
-- When the command says that no table is possible, there's none.
+- The new table is fair, and has the required majorities and the wanted ones that were kept. No
+  other fair table with those is closer to the exact shares.
+- When the command finds that no fair table is possible, or none with some majorities, there's none.
 
 **Proved.**
 - The chamber that's rounded has the parties and committees in the file that was named. Each of the
-  file's promises is at its own party and committee, and there are no others. The shares, the
-  totals and the old table are those that Python returned for that chamber.
+  file's promises is at its own party and committee, and there are no others. The government's
+  parties and its two lists are the file's, in order. The shares, the totals and the old table are
+  those that Python returned for that chamber.
 - A report is only printed for a new table that has passed the checks above. Once the file and
-  Python's figures are accepted, the command exits with 1 just when there's no fair table, and then
-  gives a refusal and no report. Otherwise it prints the report once and exits with 0, or with 3 if
-  it can't be written. Nothing else exits with 1.
+  Python's figures are accepted, the command exits with 1 just when no fair table has all the
+  required majorities, and then gives a refusal and no report. Otherwise it prints the report once
+  and exits with 0, or with 3 if it can't be written. Nothing else exits with 1.
+- Given those checks, the new table has each wanted majority that a fair table could have along with
+  the required ones and the more important ones that it has. So none is given up for closeness, or
+  for any number of less important ones. The other parties can't win or tie a vote on a required
+  committee.
 - On each committee of a fair table, a party has at least its share rounded down, and no place if it
   has no strength. It's at most one place behind a party that's no stronger. This is about one
   committee at a time, and says nothing of a party's total.
@@ -83,7 +126,14 @@ command prints no table. It exits with 4 for the first, and panics with 101 for 
   to the library that lines up the columns.
 - The report's exchanges turn the old table into the new one, and none changes a party's total or a
   committee's size. It says "No exchanges" just when the tables are the same.
-- A refusal blames the totals just when they can't be met even with no promises.
+- The government's section is there just when the file has a government. Its figures and words are
+  right for each committee, including `impossible` and `outranked`, and so is the added distance.
+  This proof also stops at the cells.
+- A refusal blames the totals just when they can't be met even with no promises. It blames the
+  majorities just when there's a fair table, but none with all the required ones.
+- The majorities that are picked for a refusal are required ones, in the order of the committees.
+  They can't all be had, but could be if any one were left out. The test of whether some majorities
+  could be had without the promises is right. The proof stops before these are put into sentences.
 - The promises that are picked for a refusal can't all be kept, even if the others are given up.
   The fewest places that a committee owes, or that a group must hold, are never overstated. The
   proof stops before these are put into sentences.
@@ -91,12 +141,14 @@ command prints no table. It exits with 4 for the first, and panics with 101 for 
 **Only tested.** The model is a slow program that lists every fair table of a small chamber.
 - That the search always ends with an answer that passes the checks, and that it breaks ties in
   favor of the old table. It's compared with the model on 3,000 chambers, each with Python's totals
-  and with careless ones, and run on larger chambers too.
+  and with careless ones, and on 3,000 with a government. It's run on larger chambers too, and sixty
+  committees with a dozen parties have to take under five seconds with every majority asked for.
 - That the exchanges are always found, can be made in order, and move no place twice.
 - That a good file and good figures are accepted, which files are refused and in what words, and
   which spellings count as the same name.
 - The lining up of columns, and the notes that explain the marks. The command's exit code and every
-  word of its report are compared with the model on 500 chambers.
+  word of its report are compared with the model on 500 chambers. So are the new table and the
+  government's section on 500 more.
 - A refusal's sentences, and that its figures are exact. They're compared with the model for every
-  kind of refusal, including impossible totals.
+  kind of refusal, including impossible totals and conflicting majorities.
 - That Python agrees the totals by largest remainder, and how it makes the old table.
