@@ -1,32 +1,44 @@
 # Notes
 
 ## Open questions for the owner
-None.
+1. What should happen when a sitting committee can't be left alone? Its old row may have an entry
+   that isn't a rounded share (a `*`), break a promise (a `!`), lack a required majority, or leave
+   the other committees no way to meet the totals, promises and required majorities. The ticket
+   doesn't say, and doesn't lift rules 1 to 4 or 10. So the command exits with 1, publishes no table
+   and names the committees (rule 14). The old module patches its last committees, so these often
+   have a `*`. If the office has really appointed one like that, should rule 3 give way there?
 
 ## Rules that must always hold
 1. Every committee is filled exactly.
 2. Every party receives exactly its agreed total.
 3. Each entry is its exact share, rounded up or down. A share that's a whole number isn't changed.
 4. No promised place is taken away. A promise is a minimum.
-5. If no table can keep rules 1 to 4 and 10, the command says so and publishes none. It never says
-   so when there is one.
-6. No other table that keeps rules 1 to 4, with the required majorities and the wanted ones that
-   were kept, is closer to the exact shares.
+5. If no table can keep rules 1 to 4, 10 and 13, the command says so and publishes none. It never
+   says so when there is one.
+6. No other table that keeps rules 1 to 4 and 13, with the required majorities and the wanted ones
+   that were kept, is closer to the exact shares.
 7. The printed exchanges turn the old table into the new one, and none of them changes a party's
    total or a committee's size.
-8. The parties, committees, promises and government are just those in the file, and the printed
-   tables, marks, distances and majorities are those of that chamber.
+8. The parties, committees, sitting committees, promises and government are just those in the file,
+   and the printed tables, marks, distances and majorities are those of that chamber.
 9. If no table can keep rules 1 to 4, the refusal blames the totals if they can't be met even with
    no promises, and otherwise the promises. Its figures are true, and follow from just the promises
    that it names.
 10. A published table has every required majority: the government's parties together hold more than
     half of that committee's places. No majority is bought by breaking rules 1 to 4.
-11. Going down the wanted list, a majority is kept if some table has it, every required one and each
-    wanted one already kept. So it's never given up for closeness, or for any number of less
-    important ones.
+11. Going down the wanted list, a majority is kept if some table that keeps rules 1 to 4 and 13 has
+    it, every required one and each wanted one already kept. So it's never given up for closeness,
+    or for any number of less important ones.
 12. A refusal blames the majorities only if some table keeps rules 1 to 4. The required committees
     that it lists can't all be had, but could be if any one were left out. It says that they could
     be had without the promises just when that's so.
+13. In a published table, a sitting committee has the same places as in the old table, and no
+    exchange touches it. It's never left alone by breaking rules 1 to 4 or 10.
+14. A refusal blames the sitting committees just when there would be a table if none were sitting.
+    Those that it lists can't all be left alone, but could be if any one were left out, and the rest
+    of the refusal takes just those as sitting. Any other refusal is the same as if none were.
+15. Marking a committee that the new table would have left alone anyway never changes the new
+    table's distance.
 
 ## Other rules
 - The old module's totals stand, on trust. It shares out all the places by largest remainder, and a
@@ -34,19 +46,22 @@ None.
   are refused, and no others are proposed.
 - A majority is protected only when it's asked for. The government needn't have one in the chamber.
   A committee of no places needs 1, so it never has a majority.
-- A wanted committee without a majority is `impossible` if no table that keeps rules 1 to 4 has one
-  there, and otherwise `outranked`.
-- What the majorities add to the distance is worked out exactly and then rounded, so it can differ
-  by 0.001 from the difference of two printed distances.
-- A refusal lists majorities in the order of the file's `committees`, and not of `required`. If
-  several lists would do, it gives one of them, which may not be the shortest.
+- A wanted committee without a majority is `impossible` if no table that keeps rules 1 to 4 and 13
+  has one there, and otherwise `outranked`.
+- What the majorities add to the distance is measured from the closest table that keeps rules 1 to 4
+  and 13. It's worked out exactly and then rounded, so it can differ by 0.001 from the difference of
+  two printed distances.
+- A refusal lists majorities, and sitting committees, in the order of the file's `committees`, and
+  not of `required`. If several lists would do, it gives one of them, which may not be the shortest.
 - A government of no parties is refused, and so is a name in it that's unknown or repeated, even
   across `required` and `wanted`. `government` and its two lists may be left out, but can't be null.
 - The report is plain text, with no direction marks, and no mark on a share that only looks whole.
 - Of equally close tables, the one that moves the fewest places from the old table is chosen. Any
   tie that's left depends on the order of the file, so the same file always gives the same table.
-- Promises, rounding and majorities come before distance, so the new table can be further from the
-  shares than the old one.
+- Promises, rounding, majorities and sitting committees come before distance, so the new table can
+  be further from the shares than the old one.
+- The old table is worked out afresh from each file. So if the strengths, the sizes or the order of
+  the lists change, a sitting committee's places may not be those that it was appointed with.
 - The old module knows nothing of promises. Its table is printed as it is, with faults marked.
 - The exchanges move as few places as possible, but aren't always the fewest exchanges.
 - A refusal gives one obstacle, though there may be more. The promises that it names can't all be
