@@ -13,7 +13,7 @@ pub type Places = Int where 0 <= it <= max_places
 type Name = Text where not unicode.trim(it).is_empty(), "can't be blank"
 
 pub data Party { name: Name, strength: Strength }
-pub data Committee { name: Name, size: Places }
+pub data Committee { name: Name, size: Places, sitting: Bool = false }
 data Promise { party: Text, committee: Text, places: Places }
 data ListedGovernment { parties: List<Text>, required: List<Text> = [], wanted: List<Text> = [] }
 
@@ -160,6 +160,11 @@ pub fn Chamber.read(text: [u8]) -> Chamber {
     government,
     total_strength: Int(strength),
   }
+}
+
+// The positions of the committees that already sit, in the file's order.
+pub fn Chamber.sitting(self) -> List<Int> {
+  List.filled_by(@committees.size, c => c).filter(c => @committees[c].sitting)
 }
 
 pub fn Chamber.without_promises(self) -> Chamber {

@@ -90,6 +90,16 @@ test "a misspelled or repeated field can't drop the promises unnoticed" {
   expect Chamber.read(start + `"promises": [], "promises": []}`) fails :malformed(_)
 }
 
+fn read_with_mark(mark: Str) -> Chamber {
+  read_lists(committees: two_committees.replace("4}", "4, \"sitting\": {mark}}"))
+}
+
+test "a committee is only sitting if it's marked true" {
+  expect read_with_mark("true").sitting() == [1]
+  expect read_with_mark("false").committees == read_lists().committees
+  expect read_lists().sitting() == []
+}
+
 fn read_with_government(government: Str) -> Government {
   Chamber.read(
     "\{\"parties\": [{two_parties}], \"committees\": [{two_committees}], "

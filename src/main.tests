@@ -24,6 +24,17 @@ test "a file that can't be used is refused with 2" with scenarios {
   })
 }
 
+test "a mark that isn't true or false is refused with 2, and the field is named" with scenarios {
+  mark = each(`"yes"`, `"true"`, "null", "0", "1", "[]", `{}`)
+  reason = if mark == "null" { "is null" } else { "must be true or false" }
+  with_input(listing([2, 1], [4, 5]).replace("5}", "5, \"sitting\": {mark}}"), () => {
+    expect run_command("in.json") == CommandResult {
+      exit_code: 2,
+      stderr: "fair-shares: in.json: \"committees[1].sitting\": {reason}\n",
+    }
+  })
+}
+
 test "both tables are printed, with their distances and the exchanges" with scenarios {
   with_input(listing([2, 1], [4, 4], [(0, 1, 2)]), () => {
     expect run_command("in.json") == CommandResult {
