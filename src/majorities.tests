@@ -1,7 +1,7 @@
 import random
 import ./model
 import ./obstacle { Obstacle }
-import ./samples { governed_terms }
+import ./samples { draw_sitting, governed_terms, marked_terms }
 
 test "the table is the best with the majorities that the slow model keeps" {
   var refused = 0, changed = 0
@@ -23,6 +23,50 @@ test "the table is the best with the majorities that the slow model keeps" {
   }
 
   expect refused > 100 and changed > 100
+}
+
+// The table that would be published, if any.
+fn published(terms: Terms) -> Table? {
+  closest = rounding.new_table(terms) catch Obstacle(_) { return none }
+  best_table(terms, closest)
+}
+
+test "the table is the best of those that leave the sitting committees alone" {
+  var refused = 0, changed = 0
+  for seed in 0..3000 {
+    (case, terms) = draw_sitting(seed)
+    allowed = case.finalists(case.fair_tables(terms.totals))
+    unmarked = published(marked_terms(model.Case { ..case, sitting: [] }))
+    table = published(terms) else {
+      expect allowed.is_empty()
+      if unmarked is not none { refused += 1 }
+      continue
+    }
+
+    expect allowed.has(table) and case.sitting.all(c => table[c] == terms.old_table[c])
+    expect case.score(table, terms.old_table)
+      == allowed.map(other => case.score(other, terms.old_table)).min()
+    if unmarked != table { changed += 1 }
+  }
+
+  expect refused > 100 and changed > 100
+}
+
+test "marking a committee that's left alone anyway doesn't change the distance" {
+  var tried = 0
+  for seed in 0..1500 {
+    (case, terms) = draw_sitting(seed)
+    table = published(terms) else continue
+    for c, row in table {
+      if case.sitting.has(c) or row != terms.old_table[c] { continue }
+      again = published(marked_terms(model.Case { ..case, sitting: case.sitting + [c] }))
+      expect again.map(other => case.score(other, terms.old_table))
+        == case.score(table, terms.old_table)
+      tried += 1
+    }
+  }
+
+  expect tried > 500
 }
 
 test "a wanted majority isn't given up for two less important ones" {

@@ -8,6 +8,8 @@ pub data Case {
   government: List<Int> = [],
   required: List<Int> = [],
   wanted: List<Int> = [],
+  sitting: List<Int> = [],
+  old_table: List<List<Int>> = [],  // It's only needed if a committee is sitting.
 }
 
 // The numbers are small, so that ties and whole shares are common. Most promises ask for a share to
@@ -133,7 +135,7 @@ fn Case.fair_rows(self, c: Int) -> List<List<Int>> {
     rows = longer
   }
 
-  rows.filter(row => row.sum() == @sizes[c])
+  rows.filter(row => row.sum() == @sizes[c] and (not @sitting.has(c) or row == @old_table[c]))
 }
 
 // The fewest and the most places that some parties can hold together, on committees that are filled

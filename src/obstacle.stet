@@ -3,7 +3,7 @@
 import ./chamber { Table }
 import ./rules {
   fills_committees, governing, is_fair, is_fair_with, is_possible_with, is_rounded, is_rounding,
-  least, smallest_majority,
+  least, most, smallest_majority,
 }
 import ./terms { Terms }
 
@@ -14,6 +14,10 @@ pub type Obstacle =
   | committee_too_small(committee: Int)
   // A group of parties can't help holding more than their totals. There's a flag for each party.
   | group_over_total(is_member: List<Bool>)
+  // An old entry on a sitting committee isn't its share, rounded up or down.
+  | sitting_not_rounded(committee: Int, party: Int)
+  // An old entry on a sitting committee is less than was promised.
+  | sitting_breaks_promise(committee: Int, party: Int)
 
 // Checks that the obstacle is real.
 pub fn Obstacle.blocks(self, terms: Terms) -> Bool {
@@ -41,12 +45,22 @@ pub fn Obstacle.blocks(self, terms: Terms) -> Bool {
       0 <= c < committees.size and places_owed(terms, c) > committees[c].size
     :group_over_total(is_member) => is_member.size == terms.totals.size
       and fewest_held(terms, is_member) > group_total(terms, is_member)
+    :sitting_not_rounded(c, p) => is_sitting_entry(terms, c, p)
+      and not terms.rounded_down(c, p) <= terms.old_table[c][p] <= terms.rounded_up(c, p)
+    :sitting_breaks_promise(c, p) =>
+      is_sitting_entry(terms, c, p) and terms.old_table[c][p] < terms.chamber.promised[c][p]
   }
+}
+
+fn is_sitting_entry(terms: Terms, c: Int, p: Int) -> Bool {
+  terms.chamber.committees.get(c) is some(committee)
+    and committee.sitting
+    and 0 <= p < terms.totals.size
 }
 
 // To give the government some majorities, a group of parties would have to hold more than their
 // totals. There's a flag for each party. The group is empty if a committee's shares are too small
-// for a majority, even rounded up.
+// for a majority, even rounded up, or if it sits without one.
 pub data Shortage { is_member: List<Bool> }
 
 // Checks that the shortage is real.
@@ -105,7 +119,7 @@ fn held_for_majority(terms: Terms, is_member: [Bool], committee: Int) -> Int {
     }
 
     governs = terms.chamber.government.parties.has(p)
-    if governs and not is_member[p] { held -= terms.rounded_up(committee, p) }
+    if governs and not is_member[p] { held -= most(terms, committee, p) }
     if is_member[p] and not governs { held += least(terms, committee, p) }
   }
 
@@ -119,7 +133,7 @@ fn held_for_majority(terms: Terms, is_member: [Bool], committee: Int) -> Int {
 pub fn places_owed(terms: Terms, committee: Int) -> Int {
   require 0 <= committee < terms.chamber.committees.size
   claim every row: List<Int> {
-    if is_rounded(terms.chamber, committee, row)
+    if is_rounded(terms, committee, row)
         and every p in 0..row.size { keeps(terms, committee, p, row) } {
       result <= row.sum()
     }
@@ -128,7 +142,7 @@ pub fn places_owed(terms: Terms, committee: Int) -> Int {
   var owed = 0
   for p in 0..terms.totals.size {
     invariant every row: List<Int> {
-      if is_rounded(terms.chamber, committee, row)
+      if is_rounded(terms, committee, row)
           and every done in 0..p { keeps(terms, committee, done, row) } {
         owed <= row[..p].sum()
       }
@@ -154,7 +168,7 @@ pub fn group_total(terms: Terms, is_member: [Bool]) -> Int {
 // The fewest places that a group can hold on all the committees together.
 pub fn fewest_held(terms: Terms, is_member: [Bool]) -> Int {
   claim every table: Table {
-    if fills_committees(terms.chamber, table) and every c, row in table {
+    if fills_committees(terms, table) and every c, row in table {
       not rests_on_promises(terms, is_member, c) or keeps_for_group(terms, is_member, c, row)
     } {
       result <= table.sum(row => group_places(is_member, row, terms.totals.size))
@@ -164,7 +178,7 @@ pub fn fewest_held(terms: Terms, is_member: [Bool]) -> Int {
   var held = 0
   for c in 0..terms.chamber.committees.size {
     invariant every table: Table {
-      if fills_committees(terms.chamber, table) and every done in 0..c {
+      if fills_committees(terms, table) and every done in 0..c {
         not rests_on_promises(terms, is_member, done)
           or keeps_for_group(terms, is_member, done, table[done])
       } {
@@ -180,12 +194,11 @@ pub fn fewest_held(terms: Terms, is_member: [Bool]) -> Int {
 }
 
 // On a committee, a group holds at least what it's owed, and at least what's left over when every
-// other party's share is rounded up.
+// other party has the most that it can.
 fn lower_bounds(terms: Terms, is_member: [Bool], committee: Int) -> (Int, Int) {
   require 0 <= committee < terms.chamber.committees.size
   claim every row: List<Int> {
-    if is_rounded(terms.chamber, committee, row)
-        and row.sum() == terms.chamber.committees[committee].size {
+    if is_rounded(terms, committee, row) and row.sum() == terms.chamber.committees[committee].size {
       held = group_places(is_member, row, terms.totals.size)
       result.1 <= held
         and (result.0 <= held or not keeps_for_group(terms, is_member, committee, row))
@@ -196,7 +209,7 @@ fn lower_bounds(terms: Terms, is_member: [Bool], committee: Int) -> (Int, Int) {
   var owed = 0, left_over: Int = terms.chamber.committees[committee].size
   for p in 0..terms.totals.size {
     invariant every row: List<Int> {
-      if is_rounded(terms.chamber, committee, row) {
+      if is_rounded(terms, committee, row) {
         held = group_places(is_member, row, p)
         left_over <= held + size - row[..p].sum()
           and (owed <= held or not keeps_for_group(terms, is_member, committee, row))
@@ -204,7 +217,7 @@ fn lower_bounds(terms: Terms, is_member: [Bool], committee: Int) -> (Int, Int) {
     }
 
     prove every row: List<Int> {
-      if is_rounded(terms.chamber, committee, row) {
+      if is_rounded(terms, committee, row) {
         terms.rounded_down(committee, p) <= row[p] <= terms.rounded_up(committee, p)
       }
     }
@@ -212,7 +225,7 @@ fn lower_bounds(terms: Terms, is_member: [Bool], committee: Int) -> (Int, Int) {
     if is_member[p] {
       owed += least(terms, committee, p)
     } else {
-      left_over -= terms.rounded_up(committee, p)
+      left_over -= most(terms, committee, p)
     }
   }
 
@@ -234,7 +247,8 @@ pub fn Obstacle.promises(self, terms: Terms) -> List<(Int, Int)> {
   }
 
   match self {
-    :promise_too_large(c, p) => {
+    :sitting_not_rounded(_, _) => []
+    :promise_too_large(c, p) | :sitting_breaks_promise(c, p) => {
       entries: List<(Int, Int)> = [(c, p)]
       prove every table: Table {
         if is_rounding(terms, table) and keeps_all(terms, entries, table) {
@@ -250,7 +264,7 @@ pub fn Obstacle.promises(self, terms: Terms) -> List<(Int, Int)> {
       entries = binding_promises(terms, c, List.filled(terms.totals.size, true))
       prove every table: Table {
         if is_rounding(terms, table) and keeps_all(terms, entries, table) {
-          is_rounded(terms.chamber, c, table[c])
+          is_rounded(terms, c, table[c])
             and every p in 0..table[c].size { keeps(terms, c, p, table[c]) }
         }
       }
@@ -272,7 +286,7 @@ fn group_promises(terms: Terms, is_member: [Bool]) -> List<(Int, Int)> {
   var entries = List<(Int, Int)>()
   for c in 0..terms.chamber.committees.size {
     invariant every table: Table {
-      if fills_committees(terms.chamber, table) and keeps_all(terms, entries, table) {
+      if fills_committees(terms, table) and keeps_all(terms, entries, table) {
         every done in 0..c {
           not rests_on_promises(terms, is_member, done)
             or keeps_for_group(terms, is_member, done, table[done])
@@ -287,7 +301,7 @@ fn group_promises(terms: Terms, is_member: [Bool]) -> List<(Int, Int)> {
 
   prove every table: Table {
     if is_rounding(terms, table) {
-      fills_committees(terms.chamber, table)
+      fills_committees(terms, table)
         and table.sum(row => group_places(is_member, row, terms.totals.size))
           == group_places(is_member, terms.totals, terms.totals.size)
     }
@@ -302,7 +316,7 @@ fn group_promises(terms: Terms, is_member: [Bool]) -> List<(Int, Int)> {
 fn binding_promises(terms: Terms, c: Int, is_member: [Bool]) -> List<(Int, Int)> {
   require 0 <= c < terms.chamber.committees.size
   claim every table: Table {
-    if fills_committees(terms.chamber, table) and keeps_all(terms, result, table) {
+    if fills_committees(terms, table) and keeps_all(terms, result, table) {
       keeps_for_group(terms, is_member, c, table[c])
     }
   }
@@ -310,7 +324,7 @@ fn binding_promises(terms: Terms, c: Int, is_member: [Bool]) -> List<(Int, Int)>
   var entries = List<(Int, Int)>()
   for p in 0..terms.totals.size {
     invariant every table: Table {
-      if fills_committees(terms.chamber, table) and keeps_all(terms, entries, table) {
+      if fills_committees(terms, table) and keeps_all(terms, entries, table) {
         every done in 0..p {
           is_member.get(done) != true or keeps(terms, c, done, table[c])
         }

@@ -7,7 +7,9 @@
 // Where the government has to have a majority and has only just got one, each of its places may be
 // paid a premium too. Any other table with that majority is paid at least as much.
 import ./chamber { Table }
-import ./rules { distance, error, governing, is_closest_with, is_fair, is_fair_with, least, margin }
+import ./rules {
+  distance, error, governing, is_closest_with, is_fair, is_fair_with, least, margin, most,
+}
 import ./terms { Terms }
 
 pub data Prices { parties: List<Int>, committees: List<Int>, premiums: List<Int> }
@@ -34,9 +36,7 @@ pub fn Prices.show_closest(self, terms: Terms, majorities: [Int], table: Table) 
       premium = if terms.chamber.government.parties.has(p) { @premiums[c] } else { 0 }
       pay = i128(@parties[p]) - @committees[c] + premium
       gap = terms.gap(c, p, places)
-      if places < terms.rounded_up(c, p) and terms.gap(c, p, places + 1) - pay < gap {
-        return false
-      }
+      if places < most(terms, c, p) and terms.gap(c, p, places + 1) - pay < gap { return false }
 
       if places > least(terms, c, p) and terms.gap(c, p, places - 1) + pay < gap { return false }
     }
@@ -65,9 +65,8 @@ spec fn net(prices: Prices, terms: Terms, c: Int, p: Int, places: Int) -> Int {
 // The entry is no worse than either neighbor that a fair table could have in its place.
 spec fn is_settled(prices: Prices, terms: Terms, c: Int, p: Int, places: Int) -> Bool {
   here = net(prices, terms, c, p, places)
-  (not rules.is_allowed(terms.chamber, c, p, places + 1)
-      or here <= net(prices, terms, c, p, places + 1))
-    and (not rules.is_allowed(terms.chamber, c, p, places - 1)
+  (not rules.is_allowed(terms, c, p, places + 1) or here <= net(prices, terms, c, p, places + 1))
+    and (not rules.is_allowed(terms, c, p, places - 1)
       or here <= net(prices, terms, c, p, places - 1))
 }
 
@@ -138,8 +137,8 @@ proof fn entries_are_no_worse(
 ) {
   require 0 <= count <= row.size, row.size == other.size
   require every p in 0..row.size {
-    rules.is_allowed(terms.chamber, c, p, row[p])
-      and rules.is_allowed(terms.chamber, c, p, other[p])
+    rules.is_allowed(terms, c, p, row[p])
+      and rules.is_allowed(terms, c, p, other[p])
       and is_settled(prices, terms, c, p, row[p])
   }
 

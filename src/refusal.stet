@@ -87,7 +87,15 @@ fn reason(terms: Terms, obstacle: Obstacle) -> Text {
         + "shares, rounded down, come to {places_owed(terms, c)}."
     }
     :group_over_total(is_member) => group_reason(terms, is_member)
+    :sitting_not_rounded(c, p) =>
+      "{old_entry(terms, c, p)}, which isn't its exact share rounded up or down."
+    :sitting_breaks_promise(c, p) => "{old_entry(terms, c, p)}, which is fewer than were promised."
   }
+}
+
+fn old_entry(terms: Terms, c: Int, p: Int) -> Text {
+  places = terms.old_table[c][p].with_noun("place")
+  "{terms.chamber.parties[p].name} has {places} on {terms.chamber.committees[c].name}"
 }
 
 // If a group must have too many places, the other parties must have too few. This names whichever

@@ -5,7 +5,7 @@ import ./terms { Terms, adds_up, is_complete }
 // The table adds up, and each of its entries is allowed.
 pub spec fn is_fair(terms: Terms, table: Table) -> Bool {
   adds_up(terms.chamber, terms.totals, table) and every c, row in table {
-    every p, places in row { is_allowed(terms.chamber, c, p, places) }
+    every p, places in row { is_allowed(terms, c, p, places) }
   }
 }
 
@@ -16,32 +16,35 @@ pub spec fn is_impossible(terms: Terms) -> Bool {
 // The table would be fair if nothing had been promised.
 pub spec fn is_rounding(terms: Terms, table: Table) -> Bool {
   adds_up(terms.chamber, terms.totals, table) and every c, row in table {
-    every p, places in row {
-      error(terms.chamber, c, p, places) < terms.chamber.total_strength
-    }
+    every p, places in row { is_open(terms, c, p, places) }
   }
 }
 
-// Each entry in a committee's row is its exact share, rounded up or down.
-pub spec fn is_rounded(chamber: Chamber, committee: Int, row: [Int]) -> Bool {
-  row.size == chamber.parties.size and every p, places in row {
-    error(chamber, committee, p, places) < chamber.total_strength
-  }
+// Each entry in a committee's row would be allowed if nothing had been promised.
+pub spec fn is_rounded(terms: Terms, committee: Int, row: [Int]) -> Bool {
+  row.size == terms.chamber.parties.size
+    and every p, places in row { is_open(terms, committee, p, places) }
 }
 
 // Every committee is filled with rounded shares, whatever that gives each party in all.
-pub spec fn fills_committees(chamber: Chamber, table: Table) -> Bool {
-  table.size == chamber.committees.size and every c, row in table {
-    is_rounded(chamber, c, row) and row.sum() == chamber.committees[c].size
+pub spec fn fills_committees(terms: Terms, table: Table) -> Bool {
+  table.size == terms.chamber.committees.size and every c, row in table {
+    is_rounded(terms, c, row) and row.sum() == terms.chamber.committees[c].size
   }
 }
 
-// The entry is its exact share rounded up or down, and is at least what was promised.
-pub spec fn is_allowed(chamber: Chamber, committee: Int, party: Int, places: Int) -> Bool {
+// The entry is open, and is at least what was promised.
+pub spec fn is_allowed(terms: Terms, committee: Int, party: Int, places: Int) -> Bool {
+  is_open(terms, committee, party, places) and places >= terms.chamber.promised[committee][party]
+}
+
+// The entry is its exact share rounded up or down. On a sitting committee, it's also the old one.
+pub spec fn is_open(terms: Terms, committee: Int, party: Int, places: Int) -> Bool {
+  chamber = terms.chamber
   0 <= committee < chamber.committees.size
     and 0 <= party < chamber.parties.size
     and error(chamber, committee, party, places) < chamber.total_strength
-    and places >= chamber.promised[committee][party]
+    and (not chamber.committees[committee].sitting or places == terms.old_table[committee][party])
 }
 
 // The table is fair, and the government has a majority on each of these committees.
@@ -96,7 +99,16 @@ pub spec fn error(chamber: Chamber, committee: Int, party: Int, places: Int) -> 
 
 // The fewest places that a fair table can give a party on a committee.
 pub fn least(terms: Terms, committee: Int, party: Int) -> Int {
-  max(terms.rounded_down(committee, party), terms.chamber.promised[committee][party])
+  owed = max(terms.rounded_down(committee, party), terms.chamber.promised[committee][party])
+  if not terms.chamber.committees[committee].sitting { return owed }
+  max(owed, terms.old_table[committee][party])
+}
+
+// The most places that a fair table can give a party on a committee.
+pub fn most(terms: Terms, committee: Int, party: Int) -> Int {
+  rounded = terms.rounded_up(committee, party)
+  if not terms.chamber.committees[committee].sitting { return rounded }
+  min(rounded, terms.old_table[committee][party])
 }
 
 pub fn check_fair(terms: Terms, table: Table) -> Bool {
@@ -105,7 +117,7 @@ pub fn check_fair(terms: Terms, table: Table) -> Bool {
   if not is_complete(terms.chamber, terms.totals, table) { return false }
   for c, row in table {
     for p, places in row {
-      if places < least(terms, c, p) or places > terms.rounded_up(c, p) { return false }
+      if places < least(terms, c, p) or places > most(terms, c, p) { return false }
     }
   }
 

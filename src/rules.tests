@@ -1,4 +1,5 @@
-import ./samples { terms_of }
+import ./model { Case }
+import ./samples { marked_terms, terms_of }
 
 test "the check refuses a table that breaks any one rule" {
   terms = terms_of([1, 1], [3, 3, 2])
@@ -8,4 +9,10 @@ test "the check refuses a table that breaks any one rule" {
   expect not check_fair(terms, [[3, 0], [0, 3], [1, 1]])  // 1.5 isn't rounded to 3.
   expect not check_fair(terms, [[1, 2], [1, 2], [2, 0]])  // A whole share is changed.
   expect not check_fair(terms_of([1, 1], [3, 3, 2], [(0, 1, 2)]), [[2, 1], [1, 2], [1, 1]])
+}
+
+test "the check refuses a table that changes a sitting committee" {
+  terms = marked_terms(Case { strengths: [1, 1], sizes: [3, 3], promises: [], sitting: [1] })
+  expect check_fair(terms, [[2, 1], [1, 2]])
+  expect not check_fair(terms, [[1, 2], [2, 1]])
 }

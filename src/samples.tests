@@ -1,4 +1,5 @@
 // Builds chambers for tests. The parties are A, B, C and so on, and the committees C1, C2, C3.
+import random
 import ./chamber { Chamber }
 import ./model { Case }
 import ./old_module { Figures, OldModule }
@@ -64,4 +65,37 @@ pub fn draw(source: Source, seed: Int) -> (Case, Terms) {
   }
 
   (case, Terms.check(Chamber.read(listing(case.strengths, case.sizes, case.promises)), figures))
+}
+
+// The file for any case, with or without a government or sitting committees.
+pub fn marked_listing(case: Case) -> Text {
+  var text = if case.government.is_empty() {
+    listing(case.strengths, case.sizes, case.promises)
+  } else {
+    governed_listing(case)
+  }
+
+  for c in case.sitting {
+    name = "\"name\": \"C{c + 1}\""
+    text = text.replace(name, "{name}, \"sitting\": true")
+  }
+
+  text
+}
+
+pub fn marked_terms(case: Case) -> Terms {
+  Terms.ask_old_module(Chamber.read(marked_listing(case)))
+}
+
+// Any number of the committees are sitting. Most of these chambers have a government, and half have
+// no promises, since the old table knows nothing of those and so breaks many.
+pub fn draw_sitting(seed: Int) -> (Case, Terms) {
+  var rng = random.new(u64(seed) + 1_000_000)
+  var case = if rng.below(4) == 0 { model.random_case(seed) } else { model.governed_case(seed) }
+  if rng.below(2) == 0 { case.promises = [] }
+
+  rarity = 2 + rng.below(3)
+  case.sitting = List.filled_by(case.sizes.size, c => c).filter(_ => rng.below(rarity) == 0)
+  terms = marked_terms(case)
+  (Case { ..case, old_table: terms.old_table }, terms)
 }

@@ -130,12 +130,13 @@ fn Draft.prices(self) -> Prices {
   Prices { parties: costs[..@party_count], committees, premiums }
 }
 
-// A committee's entries that may be rounded either way, each rounded down.
+// A committee's entries that may be rounded either way, each rounded down. A sitting committee has
+// none, so no route passes through it.
 fn open_choices(terms: Terms, c: Int) -> List<Choice> {
   var choices = List<Choice>()
   for p in 0..terms.totals.size {
     least = rules.least(terms, c, p)
-    most = terms.rounded_up(c, p)
+    most = rules.most(terms, c, p)
     if least >= most { continue }
 
     distance = terms.gap(c, p, most) - terms.gap(c, p, least)
@@ -149,6 +150,16 @@ fn open_choices(terms: Terms, c: Int) -> List<Choice> {
 
 // Rounds a committee by itself.
 fn Draft.add_committee(edit self, terms: Terms, c: Int) {
+  if terms.chamber.committees[c].sitting {
+    for p, places in terms.old_table[c] {
+      if not terms.rounded_down(c, p) <= places <= terms.rounded_up(c, p) {
+        fail Obstacle.sitting_not_rounded(c, p)
+      }
+
+      if places < terms.chamber.promised[c][p] { fail Obstacle.sitting_breaks_promise(c, p) }
+    }
+  }
+
   var row = List.filled_by(@party_count, p => rules.least(terms, c, p))
   for p, least in row {
     if least > terms.rounded_up(c, p) { fail Obstacle.promise_too_large(c, p) }
