@@ -3,7 +3,9 @@ import system { FakeDisk, FakeEnv, FakeLog, FakeStdout }
 import server/scenarios { CommandResult, run_command }
 import ./old_module { OldModule }
 import ./model { Case }
-import ./samples { Source, draw, governed_listing, governed_terms, listing, party_name }
+import ./samples {
+  Source, draw, draw_sitting, governed_listing, governed_terms, listing, marked_listing, party_name,
+}
 
 // Runs a test's commands on a machine that has this text in the file in.json.
 fn with_input(text: Str, scene: fn()) {
@@ -236,6 +238,53 @@ test "with a government, the exit code and the report agree with the slow model"
   )
 
   for words in ["required  yes", "outranked", "impossible", "together:", "promised places"] {
+    expect outputs.count(output => output.contains(words)) >= 5
+  }
+}
+
+test "with sitting committees, the exit code and the report agree with the slow model"
+    with scenarios {
+  var outputs = List<Text>()
+  with_input(
+    "",
+    () => for seed in 0..500 {
+      (case, agreed) = draw_sitting(seed)
+      scenarios.write_file("in.json", marked_listing(case))
+      CommandResult { exit_code, stdout, stderr } = run_command("in.json")
+      if not case.sitting.is_empty() { outputs.push(stdout + stderr) }
+
+      fair = case.fair_tables(agreed.totals)
+      finalists = case.finalists(fair)
+      if finalists.is_empty() {
+        expect exit_code == 1 and stdout == ""
+        continue
+      }
+
+      printed = words_in(stdout)
+      expect exit_code == 0 and stderr == ""
+      table = after_exchanges(agreed.old_table, agreed.totals, printed[3])
+      expect finalists.has(table)
+      expect case.score(table, agreed.old_table)
+        == finalists.map(other => case.score(other, agreed.old_table)).min()
+
+      names = case.sitting.map(c => "C{c + 1}")
+      expect not printed[3].any(line => names.any(name => line.has(name)))
+
+      sitting = if names.is_empty() { "" } else { "Already sitting: {names.join(", ")}\n" }
+      var expected = [
+        expected_shares(case, agreed.totals),
+        expected_table(case, "Old table", agreed.old_table),
+        expected_table(case, "New table", table) + sitting,
+      ].join("\n")
+      if not case.government.is_empty() {
+        expected.add("\n" + expected_government(case, fair, agreed.old_table, table))
+      }
+
+      expect printed[..3] + printed[4..] == words_in(expected)
+    },
+  )
+
+  for words in [", C", "Exchange ", "required  yes", "outranked", "impossible", "no new table"] {
     expect outputs.count(output => output.contains(words)) >= 5
   }
 }

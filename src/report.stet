@@ -6,7 +6,7 @@ import ./majorities
 import ./report_rules {
   as_entry, as_places, has_ends, party_distance, shows_distances, shows_entries, shows_exchanges,
   shows_government, shows_heading, shows_majority, shows_moves, shows_shares, shows_shares_of,
-  shows_table, shows_totals,
+  shows_sitting, shows_table, shows_totals,
 }
 import ./rules { distance, error, government_places, row_distance, smallest_majority }
 import ./terms { Terms, adds_up, has_shape }
@@ -29,6 +29,7 @@ pub fn comparison(terms: Terms, new_table: Table, closest: Table) -> Text {
           + table_section(terms, "Old table", terms.old_table)
           + "\n"
           + table_section(terms, "New table", new_table)
+          + sitting_line(terms.chamber)
           + "\n"
           + exchanges_section(terms, steps)
           + ending(terms, new_table, closest)
@@ -37,10 +38,27 @@ pub fn comparison(terms: Terms, new_table: Table, closest: Table) -> Text {
   sections = [
     shares_section(terms),
     table_section(terms, "Old table", terms.old_table),
-    table_section(terms, "New table", new_table),
+    table_section(terms, "New table", new_table) + sitting_line(terms.chamber),
     exchanges_section(terms, exchanges.between(terms.old_table, new_table)),
   ]
   sections.join("\n") + ending(terms, new_table, closest)
+}
+
+// A fair table has no marks to explain, so this comes straight under its distances.
+fn sitting_line(chamber: Chamber) -> Text {
+  claim if chamber.committees.any(committee => committee.sitting) {
+    any unicode.format_table(rows, _) returned text {
+      result == text and shows_sitting(rows, chamber)
+    }
+  } else {
+    result == ""
+  }
+
+  names = chamber.committees.filter(committee => committee.sitting).map(committee => committee.name)
+  if names.is_empty() { return "" }
+
+  // As a table of one cell, the line has its control characters treated as they are in the others.
+  unicode.format_table([["Already sitting: " + names.join(", ")]], [])
 }
 
 // If there's a government, the report ends with a blank line and its section.

@@ -1,5 +1,5 @@
 import ./model { Case }
-import ./samples { governed_listing, governed_terms, listing, terms_of }
+import ./samples { governed_listing, governed_terms, listing, marked_listing, terms_of }
 
 test "the shares are shown to three decimal places" {
   expect shares_section(terms_of([2, 1], [3, 4])) == """
@@ -65,6 +65,21 @@ test "wide names keep the columns in line, and a name can't add a line" {
               C2            B           自由民主党
 
     """)
+}
+
+test "a sitting committee's name is spelled as in the tables" {
+  (written, shown) = each(
+    (`Home\nAffairs`, "Home\u{fffd}Affairs"),
+    (`Home\u202eAffairs`, "Home\u{fffd}Affairs"),
+    (`Home\u200fAffairs`, "HomeAffairs"),
+    (" hOME, 内務 ", " hOME, 内務 "),
+  )
+  case = Case { strengths: [1], sizes: [3, 3, 3], promises: [], sitting: [0, 2] }
+  terms = Terms.ask_old_module(Chamber.read(marked_listing(case).replace("C3", written)))
+  lines = comparison(terms, terms.old_table, terms.old_table).lines()
+  expect lines.count(line => line.starts_with("{shown}  ")) == 3
+  expect lines[lines.size - 4].starts_with("Distance")
+  expect lines[lines.size - 3] == "Already sitting: C1, {shown}"
 }
 
 test "a chamber with no committees has a report" {

@@ -30,6 +30,13 @@ pub spec fn shows_table(rows: [List<Text>], terms: Terms, title: Str, table: Tab
     and shows_distances(rows[table.size + 2], terms, table)
 }
 
+// There's one cell, which names the sitting committees in the file's order.
+pub spec fn shows_sitting(rows: [List<Text>], chamber: Chamber) -> Bool {
+  sitting = chamber.committees.filter(committee => committee.sitting)
+  names = sitting.map(committee => committee.name.bytes).join(", ".bytes)
+  rows.size == 1 and rows[0].size == 1 and rows[0][0].bytes == "Already sitting: ".bytes + names
+}
+
 // A row has a label, a cell for each party, and a last cell for all of them.
 pub spec fn has_ends(row: [Text], chamber: Chamber, label: Str, all: [u8]) -> Bool {
   row.size == chamber.parties.size + 2 and row[0] == label and row[row.size - 1].bytes == all
