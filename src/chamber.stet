@@ -167,6 +167,14 @@ pub fn Chamber.sitting(self) -> List<Int> {
   List.filled_by(@committees.size, c => c).filter(c => @committees[c].sitting)
 }
 
+// The same chamber with just these committees sitting.
+pub fn Chamber.with_sitting(self, sitting: [Int]) -> Chamber {
+  positions = Set.of(sitting)
+  committees =
+    List.filled_by(@committees.size, c => Committee { ..@committees[c], sitting: positions.has(c) })
+  Chamber { ..self, committees }
+}
+
 pub fn Chamber.without_promises(self) -> Chamber {
   Chamber { ..self, promised: List.filled(@committees.size, List.filled(@parties.size, 0)) }
 }

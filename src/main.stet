@@ -90,13 +90,21 @@ fn main() -> u8 {
     }
   }
 
+  is_marked = not agreed.chamber.sitting().is_empty()
   closest = rounding.new_table(agreed) catch obstacle {
-    io.print_error("fair-shares: {refusal.explain(agreed, obstacle)}")
+    why = if is_marked { refusal.explain_marked(agreed) } else { refusal.explain(agreed, obstacle) }
+    io.print_error("fair-shares: {why}")
     return 1
   }
 
   table = majorities.best_table(agreed, closest) else {
-    io.print_error("fair-shares: {refusal.explain_majorities(agreed, closest)}")
+    why = if is_marked {
+      refusal.explain_marked(agreed)
+    } else {
+      refusal.explain_majorities(agreed, closest)
+    }
+
+    io.print_error("fair-shares: {why}")
     return 1
   }
 

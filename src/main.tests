@@ -257,6 +257,14 @@ test "with sitting committees, the exit code and the report agree with the slow 
       finalists = case.finalists(fair)
       if finalists.is_empty() {
         expect exit_code == 1 and stdout == ""
+        unmarked = Case { ..case, sitting: [] }
+        if unmarked.finalists(unmarked.fair_tables(agreed.totals)).is_empty() {
+          scenarios.write_file("in.json", marked_listing(unmarked))
+          expect run_command("in.json") == CommandResult { exit_code, stdout, stderr }
+        } else {
+          expect stderr.starts_with("fair-shares: no new table: the sitting committees can't")
+        }
+
         continue
       }
 
@@ -284,8 +292,12 @@ test "with sitting committees, the exit code and the report agree with the slow 
     },
   )
 
-  for words in [", C", "Exchange ", "required  yes", "outranked", "impossible", "no new table"] {
+  for words in [", C", "Exchange ", "required  yes", "outranked", "impossible"] {
     expect outputs.count(output => output.contains(words)) >= 5
+  }
+
+  for blamed in ["promised places", "required majorities", "sitting committees"] {
+    expect outputs.count(output => output.contains("no new table: the {blamed}")) >= 5
   }
 }
 
@@ -895,6 +907,40 @@ test "impossible promises are blamed before an impossible majority" with scenari
         Green's share of Health, rounded up, is only 1 place.
         It follows from these promises:
           2 places for Green on Health
+
+        """,
+    }
+  })
+}
+
+test "a sitting committee that isn't rounded ends with 1, and no table" with scenarios {
+  case = Case { strengths: [9, 1], sizes: [4, 4, 4, 4, 4], promises: [], sitting: [0, 1, 2, 3, 4] }
+  with_input(marked_listing(case), () => {
+    expect run_command("in.json") == CommandResult {
+      exit_code: 1,
+      stderr: """
+        fair-shares: no new table: the sitting committees can't all be left alone
+        Suppose that just these keep their places in the old table:
+          C5
+        A has 2 places on C5, which isn't its exact share rounded up or down.
+
+        """,
+    }
+  })
+}
+
+test "a sitting committee without its required majority ends with 1, and no table" with scenarios {
+  file = hung_chamber(`"required": ["Justice"]`).replace("14}", `14, "sitting": true}`)
+  with_input(file, () => {
+    expect run_command("in.json") == CommandResult {
+      exit_code: 1,
+      stderr: """
+        fair-shares: no new table: the sitting committees can't all be left alone
+        Suppose that just these keep their places in the old table:
+          Justice
+        Then the required majorities can't all be kept.
+        These can't be had together:
+          8 of 14 places on Justice
 
         """,
     }

@@ -5,11 +5,36 @@ import ./majorities
 import ./obstacle { Obstacle, fewest_held, group_total, places_owed }
 import ./rounding
 import ./rules { is_fair, is_possible_with, is_rounding, smallest_majority }
+import ./sitting
 import ./terms { Terms }
 
 const blames_totals = "no new table: the agreed totals can't be met, even with no promises"
 const blames_promises = "no new table: the promised places can't all be kept"
 const blames_majorities = "no new table: the required majorities can't all be kept"
+const blames_sitting = "no new table: the sitting committees can't all be left alone"
+
+// For a chamber with sitting committees. They're only blamed if there would be a table without
+// their marks, and otherwise the refusal is the one that the unmarked chamber would get.
+pub fn explain_marked(terms: Terms) -> Text {
+  unmarked = terms.with_sitting([])
+  closest = rounding.new_table(unmarked) catch obstacle { return explain(unmarked, obstacle) }
+  if rounding.with_majorities(unmarked, unmarked.chamber.government.required, closest) is none {
+    return explain_majorities(unmarked, closest)
+  }
+
+  listed = sitting.conflict(terms)
+  var lines: List<Text> = ["Suppose that just these keep their places in the old table:"]
+  for c in listed { lines.push("  {terms.chamber.committees[c].name}") }
+  lines.append(consequence(terms.with_sitting(listed)))
+  "{blames_sitting}\n" + printable(lines)
+}
+
+// What goes wrong if the sitting committees are left alone.
+fn consequence(terms: Terms) -> List<Text> {
+  closest = rounding.new_table(terms) catch obstacle { return obstacle_lines(terms, obstacle) }
+
+  ["Then the required majorities can't all be kept."] + conflict_lines(terms, closest)
+}
 
 pub fn explain(terms: Terms, obstacle: Obstacle) -> Text {
   // Giving up promises would be no use if the totals were impossible by themselves.
@@ -26,21 +51,33 @@ pub fn explain(terms: Terms, obstacle: Obstacle) -> Text {
     return "{blames_totals}\n" + printf.replace_control_chars(reason(unpromised, deeper))
   }
 
-  var lines: List<Text> = [reason(terms, obstacle), "It follows from these promises:"]
-  for (c, p) in obstacle.promises(terms) {
+  "{blames_promises}\n" + printable(obstacle_lines(terms, obstacle))
+}
+
+fn obstacle_lines(terms: Terms, obstacle: Obstacle) -> List<Text> {
+  promises = obstacle.promises(terms)
+  var lines: List<Text> = [reason(terms, obstacle)]
+  if not promises.is_empty() { lines.push("It follows from these promises:") }
+  for (c, p) in promises {
     places = terms.chamber.promised[c][p].with_noun("place")
     lines.push(
       "  {places} for {terms.chamber.parties[p].name} on {terms.chamber.committees[c].name}"
     )
   }
 
-  "{blames_promises}\n" + lines.map(line => printf.replace_control_chars(line)).join("\n")
+  lines
 }
 
 // `closest` is the table that would be chosen if there were no government.
 pub fn explain_majorities(terms: Terms, closest: Table) -> Text {
   proved require not is_possible_with(terms, terms.chamber.government.required)
   claim result.starts_with(blames_majorities)
+
+  "{blames_majorities}\n" + printable(conflict_lines(terms, closest))
+}
+
+fn conflict_lines(terms: Terms, closest: Table) -> List<Text> {
+  proved require not is_possible_with(terms, terms.chamber.government.required)
 
   listed = majorities.conflict(terms, closest)
   var lines: List<Text> = ["These can't be had together:"]
@@ -54,7 +91,11 @@ pub fn explain_majorities(terms: Terms, closest: Table) -> Text {
     lines.push("These could be had without the promises.")
   }
 
-  "{blames_majorities}\n" + lines.map(line => printf.replace_control_chars(line)).join("\n")
+  lines
+}
+
+fn printable(lines: [Text]) -> Text {
+  lines.map(line => printf.replace_control_chars(line)).join("\n")
 }
 
 fn are_possible_unpromised(terms: Terms, committees: [Int]) -> Bool {

@@ -1,6 +1,9 @@
 import ./chamber { Chamber }
 import ./model
-import ./samples { Source, draw, governed_listing, governed_terms, listing, party_name, terms_of }
+import ./samples {
+  Source, draw, draw_sitting, governed_listing, governed_terms, listing, marked_listing,
+  marked_terms, party_name, terms_of,
+}
 
 // Returns no lines if there's a new table.
 fn refusal_lines(terms: Terms) -> List<Text> {
@@ -88,6 +91,16 @@ fn true_reasons(case: model.Case, totals: [Int]) -> List<Text> {
     for p in 0..totals.size {
       (down, up) = case.roundings(c, p)
       owed += max(down, case.promised(c, p))
+      if case.sitting.has(c) {
+        held = case.old_table[c][p]
+        entry = "{party_name(p)} has {in_words(held)} on C{c + 1}, which"
+        if not down <= held <= up {
+          reasons.push("{entry} isn't its exact share rounded up or down.")
+        }
+
+        if held < case.promised(c, p) { reasons.push("{entry} is fewer than were promised.") }
+      }
+
       if case.promised(c, p) > up {
         reasons.push("{party_name(p)}'s share of C{c + 1}, rounded up, is only {in_words(up)}.")
       }
@@ -234,4 +247,96 @@ test "the majorities that are blamed conflict, with none to spare" {
   }
 
   expect several > 100 and spared > 100 and promises_blamed > 100
+}
+
+test "a sitting committee breaks a promise, and its name can't add a line" {
+  case = model.Case { strengths: [2, 1], sizes: [4, 4], promises: [(0, 1, 2)], sitting: [0] }
+  text = marked_listing(case).replace(`"C1"`, `"Home\nAffairs"`)
+  expect explain_marked(Terms.ask_old_module(Chamber.read(text))).lines() == [
+    "no new table: the sitting committees can't all be left alone",
+    "Suppose that just these keep their places in the old table:",
+    "  Home\u{fffd}Affairs",
+    "B has 1 place on Home\u{fffd}Affairs, which is fewer than were promised.",
+    "It follows from these promises:",
+    "  2 places for B on Home\u{fffd}Affairs",
+  ]
+}
+
+test "sitting committees that are each fair leave a party no room for its total" {
+  case = model.Case {
+    strengths: [9, 1],
+    sizes: [4, 4, 4, 4, 4],
+    promises: [],
+    sitting: [0, 1, 2, 3],
+  }
+
+  expect explain_marked(marked_terms(case)).lines()[2..]
+    == ["  C1", "  C2", "  C3", "  C4", "A would hold at least 19 places, against 18 agreed."]
+}
+
+fn has_table(case: model.Case, totals: [Int]) -> Bool {
+  not case.having(case.fair_tables(totals), case.required).is_empty()
+}
+
+// Checks the lines that say why there's no table with the case's sitting committees.
+fn expect_consequence(case: model.Case, totals: [Int], lines: [Text]) {
+  fair = case.fair_tables(totals)
+  if fair.is_empty() {
+    promises = case.promises.filter(((c, p, places)) => {
+      lines.has("  {in_words(places)} for {party_name(p)} on C{c + 1}")
+    })
+
+    expect true_reasons(model.Case { ..case, promises }, totals).has(lines[0])
+    expect lines.size == if promises.is_empty() { 1 } else { 2 + promises.size }
+    expect promises.is_empty() or lines[1] == "It follows from these promises:"
+    return
+  }
+
+  required = case.required.sorted().filter(c => lines.any(line => line.ends_with(" C{c + 1}")))
+  expect case.having(fair, required).is_empty()
+  var expected: List<Text> = [
+    "Then the required majorities can't all be kept.",
+    "These can't be had together:",
+  ]
+  for c in required {
+    expect not case.having(fair, required.filter(other => other != c)).is_empty()
+    expected.push("  {case.needed(c)} of {case.sizes[c]} places on C{c + 1}")
+  }
+
+  if has_table(model.Case { ..case, required, promises: [] }, totals) {
+    expected.push("These could be had without the promises.")
+  }
+
+  expect lines == expected
+}
+
+test "the sitting committees that are blamed conflict, with none to spare, for a true reason" {
+  var refusals = List<Text>(), several = 0, spared = 0
+  for seed in 0..12_000 {
+    (case, terms) = draw_sitting(seed)
+    totals = terms.totals
+    if has_table(case, totals) or not has_table(model.Case { ..case, sitting: [] }, totals) {
+      continue
+    }
+
+    text = explain_marked(terms)
+    lines = text.lines().map(line => "{line}")
+    listed = case.sitting.filter(c => lines.has("  C{c + 1}"))
+    expect lines[0] == blames_sitting
+    expect lines[2..2 + listed.size] == listed.map(c => "  C{c + 1}")
+    expect not has_table(model.Case { ..case, sitting: listed }, totals)
+    for c in listed {
+      expect has_table(model.Case { ..case, sitting: listed.filter(other => other != c) }, totals)
+    }
+
+    expect_consequence(model.Case { ..case, sitting: listed }, totals, lines[2 + listed.size..])
+    refusals.push(text)
+    if listed.size > 1 { several += 1 }
+    if listed.size < case.sitting.size { spared += 1 }
+  }
+
+  expect several >= 10 and spared >= 50
+  for words in ["which isn't", "is fewer", "at least", "at most", "Then", "without the promises"] {
+    expect refusals.count(text => text.contains(words)) >= 5
+  }
 }

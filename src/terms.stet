@@ -127,6 +127,10 @@ pub fn Terms.without_promises(self) -> Terms {
   Terms { ..self, chamber: @chamber.without_promises() }
 }
 
+pub fn Terms.with_sitting(self, sitting: [Int]) -> Terms {
+  Terms { ..self, chamber: @chamber.with_sitting(sitting) }
+}
+
 pub fn Terms.rounded_down(self, committee: Int, party: Int) -> Int {
   @shares[committee][party].floor_div(@chamber.total_strength)
 }
