@@ -164,6 +164,9 @@ pub fn Chamber.read(text: [u8]) -> Chamber {
 
 // The positions of the committees that already sit, in the file's order.
 pub fn Chamber.sitting(self) -> List<Int> {
+  claim every c in result { 0 <= c < @committees.size }
+  claim every c, committee in @committees { result.has(c) == committee.sitting }
+
   List.filled_by(@committees.size, c => c).filter(c => @committees[c].sitting)
 }
 

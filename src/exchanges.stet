@@ -25,17 +25,27 @@ pub spec fn lead_to(before: Table, exchanges: [Exchange], after: Table) -> Bool 
   }
 }
 
+// No move is on a committee that's the same in both tables, as a sitting one is.
+pub spec fn is_needed(before: Table, moves: [Move], after: Table) -> Bool {
+  every move in moves { before.get(move.committee) != after.get(move.committee) }
+}
+
 // The tables have to have the same totals, by committee and by party.
 pub fn between(before: Table, after: Table) -> List<Exchange> {
   require before.size == after.size
   claim lead_to(before, result, after)
   claim result.is_empty() == (before == after)
+  claim every exchange in result { is_needed(before, exchange.moves, after) }
 
   var table = copy before, exchanges = List<Exchange>()
   while table != after {
     invariant lead_to(before, exchanges, table)
 
     exchange = next_exchange(table, after)
+    if exchange.moves.any(move => before[move.committee] == after[move.committee]) {
+      panic("every move is toward the goal")
+    }
+
     apply(edit table, exchange.moves)
     exchanges.push(exchange)
   }

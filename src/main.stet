@@ -12,7 +12,7 @@ import ./refusal
 import ./report
 import ./rounding
 import ./rules { is_impossible, is_possible_with }
-import ./terms { Terms, WrongFigures, is_from_old_module }
+import ./terms { Terms, WrongFigures, is_from_old_module, is_marked_as }
 
 // Rounds each party's share of each committee, across all the committees at once.
 data Options {
@@ -35,20 +35,29 @@ claim before report.comparison(agreed, table, _) {
   is_what_was_asked(agreed) and is_best(agreed, table)
 }
 
+// Nobody loses a place on a committee that has started work.
+claim before report.comparison(agreed, table, _) {
+  every c, committee in agreed.chamber.committees {
+    if committee.sitting { table[c] == agreed.old_table[c] }
+  }
+}
+
 claim never uses Stdout except [io.write_stdout, cli.read, cli.report]  // cli prints the help.
 claim never uses Exit except [cli.read]  // So main's result is the exit code, but for the help.
 
 // "No new table" is only said when there's none.
-claim before refusal.explain(agreed, _) { is_what_was_asked(agreed) and is_impossible(agreed) }
+claim before refusal.explain(agreed, _) { is_asked_unmarked(agreed) and is_impossible(agreed) }
+claim before refusal.explain_marked(agreed) { is_what_was_asked(agreed) and must_refuse(agreed) }
 
 // The majorities are only blamed when there would be a table without them.
 claim before refusal.explain_majorities(agreed, _) {
-  is_what_was_asked(agreed) and not is_impossible(agreed) and must_refuse(agreed)
+  is_asked_unmarked(agreed) and not is_impossible(agreed) and must_refuse(agreed)
 }
 
 claim before io.print_error(text) {
   (any refusal.explain(_, _) returned why { text == "fair-shares: {why}" })
-    or any refusal.explain_majorities(_, _) returned why { text == "fair-shares: {why}" }
+    or (any refusal.explain_majorities(_, _) returned why { text == "fair-shares: {why}" })
+    or any refusal.explain_marked(_) returned why { text == "fair-shares: {why}" }
 }
 
 // A refusal's reason and its promises are those of an obstacle that has been checked.
@@ -61,6 +70,13 @@ spec fn is_what_was_asked(terms: Terms) -> Bool {
     any io.read(path, _) returned text {
       path == options.file.path() and is_read_from(terms.chamber, text)
     }
+  }
+}
+
+// The terms are what was asked, but with no committee sitting.
+spec fn is_asked_unmarked(terms: Terms) -> Bool {
+  any Terms.ask_old_module(_) returned agreed {
+    is_what_was_asked(agreed) and is_marked_as(terms, agreed, [])
   }
 }
 

@@ -142,6 +142,46 @@ pub proof fn no_majority_is_wasted(terms: Terms, table: Table, rival: Table) {
   }
 }
 
+// If several tables are best, they have the same wanted majorities and the same distance.
+pub proof fn best_tables_tie(terms: Terms, table: Table, other: Table) {
+  require is_best(terms, table), is_best(terms, other)
+  claim distance(terms, table) == distance(terms, other)
+
+  keep_up_with_each_other(terms, table, other, terms.chamber.government.wanted.size)
+}
+
+proof fn keep_up_with_each_other(terms: Terms, table: Table, other: Table, count: Int) {
+  require is_best(terms, table), is_best(terms, other)
+  require 0 <= count <= terms.chamber.government.wanted.size
+  claim keeps_up(terms, other, table, count) and keeps_up(terms, table, other, count)
+
+  if count > 0 { keep_up_with_each_other(terms, table, other, count - 1) }
+}
+
+// The best table stays best if some of its rivals are ruled out.
+pub proof fn stays_best(terms: Terms, narrower: Terms, table: Table) {
+  require is_best(terms, table), is_fair(narrower, table)
+  require narrower.chamber.government == terms.chamber.government
+  require every rival: Table {
+    if is_fair(narrower, rival) { is_fair(terms, rival) }
+  }
+
+  require every rival: Table { distance(narrower, rival) == distance(terms, rival) }
+  require every rival: Table {
+    every c: Int {
+      controls(narrower.chamber, rival, c) == controls(terms.chamber, rival, c)
+    }
+  }
+
+  claim is_best(narrower, table)
+
+  prove every rival: Table {
+    every count: Int {
+      if keeps_up(narrower, rival, table, count) { keeps_up(terms, rival, table, count) }
+    }
+  }
+}
+
 // Whether a table has a majority on a committee, or why not if one was wanted there.
 pub type Verdict = yes | no | outranked | impossible
 
@@ -169,7 +209,7 @@ pub spec fn is_conflict(terms: Terms, committees: [Int]) -> Bool {
     and every c in committees { is_possible_without(terms, committees, c) }
 }
 
-spec fn is_rising(numbers: [Int]) -> Bool {
+pub spec fn is_rising(numbers: [Int]) -> Bool {
   every at, number in numbers {
     every earlier in 0..at { numbers[earlier] < number }
   }

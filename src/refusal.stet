@@ -4,9 +4,9 @@ import ./chamber { Table }
 import ./majorities
 import ./obstacle { Obstacle, fewest_held, group_total, places_owed }
 import ./rounding
-import ./rules { is_fair, is_possible_with, is_rounding, smallest_majority }
-import ./sitting
-import ./terms { Terms }
+import ./rules { is_fair, is_impossible, is_possible_with, is_rounding, smallest_majority }
+import ./sitting { is_possible_leaving }
+import ./terms { Terms, is_marked_as }
 
 const blames_totals = "no new table: the agreed totals can't be met, even with no promises"
 const blames_promises = "no new table: the promised places can't all be kept"
@@ -16,7 +16,16 @@ const blames_sitting = "no new table: the sitting committees can't all be left a
 // For a chamber with sitting committees. They're only blamed if there would be a table without
 // their marks, and otherwise the refusal is the one that the unmarked chamber would get.
 pub fn explain_marked(terms: Terms) -> Text {
+  proved require not is_possible_with(terms, terms.chamber.government.required)
+  claim if is_possible_leaving(terms, []) {
+    result.starts_with(blames_sitting)
+  } else {
+    (any explain(_, _) returned why { result == why })
+      or any explain_majorities(_, _) returned why { result == why }
+  }
+
   unmarked = terms.with_sitting([])
+  proof sitting.marks_decide(unmarked, terms, [])
   closest = rounding.new_table(unmarked) catch obstacle { return explain(unmarked, obstacle) }
   if rounding.with_majorities(unmarked, unmarked.chamber.government.required, closest) is none {
     return explain_majorities(unmarked, closest)
@@ -25,12 +34,16 @@ pub fn explain_marked(terms: Terms) -> Text {
   listed = sitting.conflict(terms)
   var lines: List<Text> = ["Suppose that just these keep their places in the old table:"]
   for c in listed { lines.push("  {terms.chamber.committees[c].name}") }
-  lines.append(consequence(terms.with_sitting(listed)))
+  marked = terms.with_sitting(listed)
+  proof sitting.marks_decide(marked, terms, listed)
+  lines.append(consequence(marked))
   "{blames_sitting}\n" + printable(lines)
 }
 
 // What goes wrong if the sitting committees are left alone.
 fn consequence(terms: Terms) -> List<Text> {
+  proved require not is_possible_with(terms, terms.chamber.government.required)
+
   closest = rounding.new_table(terms) catch obstacle { return obstacle_lines(terms, obstacle) }
 
   ["Then the required majorities can't all be kept."] + conflict_lines(terms, closest)

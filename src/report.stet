@@ -1,7 +1,7 @@
 // Lays out the tables for the whip's office to read.
 import unicode
 import ./chamber { Chamber, Table }
-import ./exchanges { Exchange, lead_to }
+import ./exchanges { Exchange, is_needed, lead_to }
 import ./majorities
 import ./report_rules {
   as_entry, as_places, has_ends, party_distance, shows_distances, shows_entries, shows_exchanges,
@@ -22,6 +22,7 @@ pub fn comparison(terms: Terms, new_table: Table, closest: Table) -> Text {
   // Each table is under its own title, and the exchanges are those from the old one to the new.
   claim any exchanges.between(_, _) returned steps {
     lead_to(terms.old_table, steps, new_table)
+      and (every step in steps { is_needed(terms.old_table, step.moves, new_table) })
       and steps.is_empty() == (terms.old_table == new_table)
       and result
         == shares_section(terms)

@@ -1,24 +1,152 @@
-// Finds which of the sitting committees stand in the way, when there's no table.
+// What marking committees as sitting changes, and which of them stand in the way of a table.
+import ./chamber { Table }
+import ./majorities { is_best, is_rising }
 import ./obstacle { Obstacle }
 import ./rounding
-import ./terms { Terms }
+import ./rules { controls, distance, error, is_fair, is_fair_with, is_possible_with }
+import ./terms { Terms, adds_up, is_marked_as }
 
-// Whether there would be a table if just these committees were sitting.
+// Each party has the same places on these committees as in the old table.
+pub spec fn leaves_alone(terms: Terms, committees: [Int], table: Table) -> Bool {
+  table.size == terms.old_table.size and every c, row in table {
+    if committees.has(c) { row == terms.old_table[c] }
+  }
+}
+
+// The table would be fair if no committee were sitting.
+spec fn is_fair_unmarked(terms: Terms, table: Table) -> Bool {
+  chamber = terms.chamber
+  adds_up(chamber, terms.totals, table) and every c, row in table {
+    every p, places in row {
+      error(chamber, c, p, places) < chamber.total_strength and places >= chamber.promised[c][p]
+    }
+  }
+}
+
+// There would be a table, with the required majorities, if just these committees were sitting.
+pub spec fn is_possible_leaving(terms: Terms, committees: [Int]) -> Bool {
+  any table: Table {
+    is_fair_unmarked(terms, table)
+      and leaves_alone(terms, committees, table)
+      and every c in terms.chamber.government.required { controls(terms.chamber, table, c) }
+  }
+}
+
+// Marks rule out just the tables that change those committees, and alter no distance or majority.
+proof fn marks_only_narrow(marked: Terms, terms: Terms, committees: [Int], table: Table) {
+  require is_marked_as(marked, terms, committees)
+  claim is_fair(marked, table)
+    == (is_fair_unmarked(terms, table) and leaves_alone(terms, committees, table))
+  claim distance(marked, table) == distance(terms, table)
+  claim every c: Int {
+    controls(marked.chamber, table, c) == controls(terms.chamber, table, c)
+  }
+}
+
+pub proof fn marks_decide(marked: Terms, terms: Terms, committees: [Int]) {
+  require is_marked_as(marked, terms, committees)
+  claim is_possible_with(marked, marked.chamber.government.required)
+    == is_possible_leaving(terms, committees)
+
+  prove every table: Table {
+    is_fair_with(marked, marked.chamber.government.required, table)
+      == (is_fair_unmarked(terms, table)
+        and leaves_alone(terms, committees, table)
+        and every c in terms.chamber.government.required { controls(terms.chamber, table, c) })
+  } by {
+    marks_only_narrow(marked, terms, committees, table)
+  }
+}
+
+// Marking more committees, which the best table leaves alone anyway, never causes a refusal or
+// changes the distance.
+pub proof fn idle_marks_cost_nothing(terms: Terms, table: Table, more: [Int], marked: Terms) {
+  require is_best(terms, table), leaves_alone(terms, more, table), is_marked_as(marked, terms, more)
+  require every c, committee in terms.chamber.committees {
+    if committee.sitting { more.has(c) }
+  }
+
+  claim is_possible_with(marked, marked.chamber.government.required)
+  claim every other: Table {
+    if is_best(marked, other) { distance(marked, other) == distance(terms, table) }
+  }
+
+  marks_only_narrow(marked, terms, more, table)
+  prove every rival: Table {
+    (not is_fair(marked, rival) or is_fair(terms, rival))
+      and distance(marked, rival) == distance(terms, rival)
+      and every c: Int {
+        controls(marked.chamber, rival, c) == controls(terms.chamber, rival, c)
+      }
+  } by {
+    marks_only_narrow(marked, terms, more, rival)
+  }
+
+  majorities.stays_best(terms, marked, table)
+  prove every other: Table {
+    if is_best(marked, other) { distance(marked, other) == distance(terms, table) }
+  } by {
+    majorities.best_tables_tie(marked, table, other)
+  }
+}
+
 fn can_leave_alone(terms: Terms, committees: [Int]) -> Bool {
+  claim result == is_possible_leaving(terms, committees)
+
   marked = terms.with_sitting(committees)
+  proof marks_decide(marked, terms, committees)
   closest = rounding.new_table(marked) catch Obstacle(_) { return false }
   rounding.with_majorities(marked, marked.chamber.government.required, closest) is not none
+}
+
+// These are sitting committees, in the chamber's order. They can't all be left alone, but they
+// could be if any one were left out.
+pub spec fn is_conflict(terms: Terms, committees: [Int]) -> Bool {
+  (every c in committees { terms.chamber.committees.get(c)?.sitting == true })
+    and is_rising(committees)
+    and not is_possible_leaving(terms, committees)
+    and every c in committees { is_possible_without(terms, committees, c) }
+}
+
+spec fn is_possible_without(terms: Terms, committees: [Int], left_out: Int) -> Bool {
+  is_possible_leaving(terms, committees.filter(c => c != left_out))
 }
 
 // Leaves out each sitting committee in turn, for good if the rest still can't be left alone. The
 // old module's faults are in its last committees, and while one is listed a search ends at once.
 pub fn conflict(terms: Terms) -> List<Int> {
-  sitting = terms.chamber.sitting()
-  var listed = copy sitting
-  for c in sitting {
+  proved require not is_possible_with(terms, terms.chamber.government.required)
+  claim is_conflict(terms, result)
+
+  var listed = terms.chamber.sitting()
+  proof marks_decide(terms, terms, listed)
+  for c in 0..terms.chamber.committees.size {
+    invariant every k in listed { terms.chamber.committees.get(k)?.sitting == true }
+    invariant is_rising(listed)
+
+    // Those that are left still conflict, and each one that's been tried is needed for that.
+    invariant not is_possible_leaving(terms, listed)
+    invariant every k in listed { k >= c or is_possible_without(terms, listed, k) }
+
+    if not listed.has(c) { continue }
     rest = listed.filter(other => other != c)
-    if not can_leave_alone(terms, rest) { listed = rest }
+    if not can_leave_alone(terms, rest) {
+      prove every k in rest { k >= c or is_possible_without(terms, rest, k) } by {
+        fewer_are_possible(
+          terms,
+          rest.filter(other => other != k),
+          listed.filter(other => other != k),
+        )
+      }
+
+      listed = rest
+    }
   }
 
   listed
+}
+
+proof fn fewer_are_possible(terms: Terms, fewer: [Int], more: [Int]) {
+  require every c in fewer { more.has(c) }
+  claim if is_possible_leaving(terms, more) { is_possible_leaving(terms, fewer) }
 }

@@ -127,7 +127,25 @@ pub fn Terms.without_promises(self) -> Terms {
   Terms { ..self, chamber: @chamber.without_promises() }
 }
 
+// Just these committees sit in `marked`, and everything else is as in `terms`.
+pub spec fn is_marked_as(marked: Terms, terms: Terms, sitting: [Int]) -> Bool {
+  chamber = marked.chamber
+  marked.totals == terms.totals
+    and marked.old_table == terms.old_table
+    and chamber.parties == terms.chamber.parties
+    and chamber.promised == terms.chamber.promised
+    and chamber.government == terms.chamber.government
+    and chamber.committees.size == terms.chamber.committees.size
+    and every c, committee in chamber.committees {
+      committee.name == terms.chamber.committees[c].name
+        and committee.size == terms.chamber.committees[c].size
+        and committee.sitting == sitting.has(c)
+    }
+}
+
 pub fn Terms.with_sitting(self, sitting: [Int]) -> Terms {
+  claim is_marked_as(result, self, sitting)
+
   Terms { ..self, chamber: @chamber.with_sitting(sitting) }
 }
 
