@@ -118,6 +118,13 @@ fn held_for_majority(terms: Terms, is_member: [Bool], committee: Int) -> Int {
       }
     }
 
+    // This is the only fact about fairness that the step needs.
+    prove every table: Table {
+      if is_fair(terms, table) {
+        least(terms, committee, p) <= table[committee][p] <= most(terms, committee, p)
+      }
+    }
+
     governs = terms.chamber.government.parties.has(p)
     if governs and not is_member[p] { held -= most(terms, committee, p) }
     if is_member[p] and not governs { held += least(terms, committee, p) }
@@ -247,7 +254,17 @@ pub fn Obstacle.promises(self, terms: Terms) -> List<(Int, Int)> {
   }
 
   match self {
-    :sitting_not_rounded(_, _) => []
+    :sitting_not_rounded(c, p) => {
+      // No promise is to blame, since the entry would be ruled out without any.
+      prove every table: Table {
+        if is_rounding(terms, table) and is_sitting_entry(terms, c, p) {
+          table[c][p] == terms.old_table[c][p]
+            and terms.rounded_down(c, p) <= table[c][p] <= terms.rounded_up(c, p)
+        }
+      }
+
+      []
+    }
     :promise_too_large(c, p) | :sitting_breaks_promise(c, p) => {
       entries: List<(Int, Int)> = [(c, p)]
       prove every table: Table {

@@ -54,6 +54,7 @@ pub proof fn marks_decide(marked: Terms, terms: Terms, committees: [Int]) {
         and leaves_alone(terms, committees, table)
         and every c in terms.chamber.government.required { controls(terms.chamber, table, c) })
   } by {
+    // The marked terms have the same majorities, and only rule out what touches those committees.
     marks_only_narrow(marked, terms, committees, table)
   }
 }
