@@ -4,7 +4,7 @@ Rounds party shares across all committees at once. The old Python module, in leg
 the exact shares, each party's agreed total and the old table. This command makes a new table in
 which every committee is filled, every party has its total, every entry is its share rounded up or
 down, and every promise is kept. Of all such tables it picks the closest to the exact shares,
-after any majorities that the government asks for.
+after any majorities that the government asks for. It leaves alone the committees that already sit.
 
 ## Running it
 Building needs Stet, Python 3.11 or later and a C compiler. Keep tmp/main.foreign beside the program.
@@ -71,11 +71,32 @@ with none to spare. It adds a line if those could be had without the promises.
       4 of 7 places on Health
       8 of 14 places on Justice
 
+### Committees that already sit
+A committee that has been appointed from the old table can be marked. `false` is the same as no mark.
+
+    {"name": "Finance", "size": 11, "sitting": true}
+
+It keeps its places in the old table, and the others are rounded around it. Only the tables that
+leave it alone count when a wanted majority is kept or called `impossible`, and in what the
+majorities add to the distance. A line under the new table's distances names the marked committees:
+
+    Already sitting: Finance, Justice
+
+A mark lifts no other rule. So there's no table if a sitting committee has a `*` or a `!` in the old
+table, lacks a required majority, or leaves the others no way to keep the rules. The refusal lists
+sitting committees that conflict, with none to spare, and says what would go wrong. But if there
+would be no table even without the marks, it's the refusal that the unmarked file would get.
+
+    fair-shares: no new table: the sitting committees can't all be left alone
+    Suppose that just these keep their places in the old table:
+      Petitions
+    Labour has 2 places on Petitions, which isn't its exact share rounded up or down.
+
 ### Exit codes and speed
 | Exit code | Meaning |
 |-|-|
 | 0 | The new table was printed. |
-| 1 | No table is possible, or none with the required majorities. |
+| 1 | No table is possible, or none with the required majorities and the sitting committees left alone. |
 | 2 | The command line or the file is wrong, or Python couldn't start, as when main.foreign is missing. |
 | 3 | The output couldn't be written. |
 | 4 | The old module raised an exception, or its figures don't add up. |
@@ -90,10 +111,14 @@ tenth of a second at most. 400 committees and 40 parties take 2 seconds if they'
 slowest job is to list a long conflict: if those are all required, and 360 of them conflict, the
 refusal takes a minute and a half.
 
+Sitting committees don't slow down a table, but listing those that conflict takes a search for each.
+With sixty committees and a dozen parties that's about a tenth of a second. With 400 and 40, it takes
+about a minute if 381 are sitting and 132 of them conflict.
+
 ## How far to trust it
 A table is *fair* if it fills every committee, gives every party its total, has each share rounded
-up or down, and keeps every promise. The proofs say what happens if the command finishes. That it
-finishes, and doesn't panic, is only tested.
+up or down, keeps every promise, and has the old table's places on each sitting committee. The proofs
+say what happens if the command finishes. That it finishes, and doesn't panic, is only tested.
 
 A fair table is only as good as the agreed totals, which are taken from Python on trust: nothing
 checks that a party's total is near its share of all the places.
@@ -104,12 +129,13 @@ command prints no table. It exits with 4 for the first, and panics with 101 for 
 - The new table is fair, and has the required majorities and the wanted ones that were kept. No
   other fair table with those is closer to the exact shares.
 - When the command finds that no fair table is possible, or none with some majorities, there's none.
+- No exchange touches a committee that's the same in both tables, as a sitting one is.
 
 **Proved.**
-- The chamber that's rounded has the parties and committees in the file that was named. Each of the
-  file's promises is at its own party and committee, and there are no others. The government's
-  parties and its two lists are the file's, in order. The shares, the totals and the old table are
-  those that Python returned for that chamber.
+- The chamber that's rounded has the parties, committees and sitting marks in the file that was
+  named. Each of the file's promises is at its own party and committee, and there are no others. The
+  government's parties and its two lists are the file's, in order. The shares, the totals and the
+  old table are those that Python returned for that chamber.
 - A report is only printed for a new table that has passed the checks above. Once the file and
   Python's figures are accepted, the command exits with 1 just when no fair table has all the
   required majorities, and then gives a refusal and no report. Otherwise it prints the report once
@@ -118,6 +144,8 @@ command prints no table. It exits with 4 for the first, and panics with 101 for 
   the required ones and the more important ones that it has. So none is given up for closeness, or
   for any number of less important ones. The other parties can't win or tie a vote on a required
   committee.
+- Marking committees that the new table would have left alone anyway never causes a refusal, and
+  never changes the new table's distance, so long as Python gives the same figures both times.
 - On each committee of a fair table, a party has at least its share rounded down, and no place if it
   has no strength. It's at most one place behind a party that's no stronger. This is about one
   committee at a time, and says nothing of a party's total.
@@ -129,8 +157,14 @@ command prints no table. It exits with 4 for the first, and panics with 101 for 
 - The government's section is there just when the file has a government. Its figures and words are
   right for each committee, including `impossible` and `outranked`, and so is the added distance.
   This proof also stops at the cells.
-- A refusal blames the totals just when they can't be met even with no promises. It blames the
-  majorities just when there's a fair table, but none with all the required ones.
+- The "Already sitting" line is there just when a committee is marked, after the new table, and names
+  just those committees, in order. This proof stops before control characters are replaced.
+- A refusal blames the sitting committees just when there would be a table without the marks. Those
+  that are picked are sitting ones, in order. They can't all be left alone, but could be if any one
+  were left out. The proof stops before these are put into sentences.
+- Any other refusal is about the chamber with no marks. It blames the totals just when they can't be
+  met even with no promises. It blames the majorities just when there's a fair table, but none with
+  all the required ones.
 - The majorities that are picked for a refusal are required ones, in the order of the committees.
   They can't all be had, but could be if any one were left out. The test of whether some majorities
   could be had without the promises is right. The proof stops before these are put into sentences.
@@ -141,14 +175,15 @@ command prints no table. It exits with 4 for the first, and panics with 101 for 
 **Only tested.** The model is a slow program that lists every fair table of a small chamber.
 - That the search always ends with an answer that passes the checks, and that it breaks ties in
   favor of the old table. It's compared with the model on 3,000 chambers, each with Python's totals
-  and with careless ones, and on 3,000 with a government. It's run on larger chambers too, and sixty
-  committees with a dozen parties have to take under five seconds with every majority asked for.
+  and with careless ones, on 3,000 with a government, and on 3,000 with marks drawn at random. It's
+  run on larger chambers too, and sixty committees with a dozen parties have to take under five
+  seconds with every majority asked for, and with few or many committees sitting.
 - That the exchanges are always found, can be made in order, and move no place twice.
 - That a good file and good figures are accepted, which files are refused and in what words, and
   which spellings count as the same name.
 - The lining up of columns, and the notes that explain the marks. The command's exit code and every
   word of its report are compared with the model on 500 chambers. So are the new table and the
-  government's section on 500 more.
+  government's section on 500 more, and the whole report on 500 with marks drawn at random.
 - A refusal's sentences, and that its figures are exact. They're compared with the model for every
-  kind of refusal, including impossible totals and conflicting majorities.
+  kind of refusal, including impossible totals, conflicting majorities and sitting committees.
 - That Python agrees the totals by largest remainder, and how it makes the old table.
