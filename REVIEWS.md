@@ -1,0 +1,45 @@
+# Reviews
+
+## 2027-01-08, at 01ec691 (sitting committees)
+**No bug found.**
+
+### What was tried, on the built command
+- 13,200 drawn chambers, of up to 60 committees and 14 parties, against a separate model (a network
+  simplex in Python). They had ties, zeros, numbers near the limits, promises, majorities and sitting
+  marks. Every exit code, new table, tie-break, exchange, majority and refusal agreed, including each
+  refusal's figures and "none to spare". Impossible totals are rare, and were tried on just one more.
+- Marks on committees that were left alone anyway, on 1,056 chambers. The distance never changed.
+- Bad and repeated marks, odd numbers, empty lists, and names with commas, control characters,
+  right-to-left text or the report's own words.
+- A file that's cut short, doubled, nested, in UTF-16, or reached through a link or a pipe, and the
+  report fed back in. A full or closed output. An old module that raises, quits or prints.
+
+### For the owner to decide
+The spec and the ticket allow each of these, but they could hurt the office.
+
+1. **Editing the file can change a sitting committee, with no warning.** In examples/assembly.json,
+   mark Education as sitting. It has Labour 4, Tory 3, Liberal 1, Green 1 and Island 0. Now change
+   *Finance's* size from 11 to 12. The command exits with 0 and says `Already sitting: Education`, but
+   Green's place there has gone to Island in both tables, and no exchange shows it. The old table is
+   worked out afresh on each run. One member changing party can do the same. The ticket is for the
+   time when the other committees aren't settled, so such edits are likely. Should the file record
+   the places that were appointed?
+2. **Marking every committee is nearly always refused at a real size.** The ticket allows it, but a
+   mark lifts no other rule, and the old module's patched rows are seldom rounded shares. Of 300
+   drawn chambers with 6 parties and 24 committees, 297 were refused with all marked, and 1 with the
+   first 12 marked. In examples/assembly.json, marking just Petitions is refused. An office that has
+   really appointed such a row gets no table. This is question 1 in NOTES.md.
+3. **Marking a committee that's left alone anyway can move places on the others.** Take parties A to
+   E with strengths 2, 1, 2, 3 and 3, and committees X, Y and Z of 3, 2 and 3 places. The government
+   is A, B and C, and wants X, Z and Y. With no marks, C gets a place on X and B keeps its place on
+   Z. Mark Y, which has its old places either way, and B gets the place on X and C keeps its place
+   on Z. The distance and the number of moves are the same, so it's a tie. It happened in 3 of the
+   1,056 chambers. It matters if the office has already circulated the first table.
+4. **A long refusal is slow on a very large chamber.** With sitting committees and required
+   majorities together, the slowest took 0.3 s for 60 committees and 12 parties, 5 s for 99 and 30,
+   and 40 s for 200 and 30. Marks alone took 73 s for 400 and 40. Dozens of committees are fine.
+5. **Some names are ambiguous.** "Health, Welfare" reads as two committees in the `Already sitting`
+   line. A second "Health" that ends in a zero-width space is accepted as another committee.
+
+The agreed totals are still taken on trust, as the owner decided. With the old module altered to give
+Island 4 places for a share of 1.733, the command published a table.
