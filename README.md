@@ -117,73 +117,85 @@ about a minute if 381 are sitting and 132 of them conflict.
 
 ## How far to trust it
 A table is *fair* if it fills every committee, gives every party its total, has each share rounded
-up or down, keeps every promise, and has the old table's places on each sitting committee. The proofs
-say what happens if the command finishes. That it finishes, and doesn't panic, is only tested.
+up or down, keeps every promise, and has the old table's places on each sitting committee.
 
-A fair table is only as good as the agreed totals, which are taken from Python on trust: nothing
-checks that a party's total is near its share of all the places.
+Two things are taken on trust:
+- **The agreed totals.** They come from Python, and nothing checks that a party's total is near its
+  share of all the places.
+- **That the old table shows who was appointed.** It's worked out afresh from the file on each run.
+  So changing a strength, the order of a list or even another committee's size can change a sitting
+  committee's places in both tables, with no warning. After such an edit, compare them by hand.
 
-**Checked on every run, by checks that are proved to be enough.** If one of them fails, the
-command prints no table. It exits with 4 for the first, and panics with 101 for the others.
+**Checked on every run.** These checks are proved to be enough. If one fails, the command prints no
+table. It exits with 4 for the first, and panics with 101 for the others.
 - Python's shares are exact, and its table adds up to the committees' sizes and its own totals.
 - The new table is fair, and has the required majorities and the wanted ones that were kept. No
   other fair table with those is closer to the exact shares.
 - When the command finds that no fair table is possible, or none with some majorities, there's none.
-- No exchange touches a committee that's the same in both tables, as a sitting one is.
+- No exchange touches a sitting committee, or any other that's the same in both tables.
 
-**Proved.**
-- The chamber that's rounded has the parties, committees and sitting marks in the file that was
-  named. Each of the file's promises is at its own party and committee, and there are no others. The
-  government's parties and its two lists are the file's, in order. The shares, the totals and the
-  old table are those that Python returned for that chamber.
-- A report is only printed for a new table that has passed the checks above. Once the file and
-  Python's figures are accepted, the command exits with 1 just when no fair table has all the
-  required majorities, and then gives a refusal and no report. Otherwise it prints the report once
-  and exits with 0, or with 3 if it can't be written. Nothing else exits with 1.
-- Given those checks, the new table has each wanted majority that a fair table could have along with
-  the required ones and the more important ones that it has. So none is given up for closeness, or
-  for any number of less important ones. The other parties can't win or tie a vote on a required
-  committee.
-- Marking committees that the new table would have left alone anyway never causes a refusal, and
-  never changes the new table's distance, so long as Python gives the same figures both times.
-- On each committee of a fair table, a party has at least its share rounded down, and no place if it
-  has no strength. It's at most one place behind a party that's no stronger. This is about one
-  committee at a time, and says nothing of a party's total.
-- The report's names, shares, entries, marks, totals and distances are those of the chamber and its
-  two tables, with fractions to the nearest thousandth. The proof stops at the cells that are handed
-  to the library that lines up the columns.
-- The report's exchanges turn the old table into the new one, and none changes a party's total or a
+**Proved,** for every run that finishes and passes those checks.
+
+*The file and the exit code*
+- The command works from just the parties, committees, sitting marks, promises and government in the
+  file, and from the figures that Python returned for them.
+- Once the file and those figures are accepted, it refuses just when no table is both fair and has
+  every required majority. It then exits with 1 and prints no report. Nothing else exits with 1.
+- Otherwise it prints one report, on the table that was checked. It exits with 0, or with 3 if the
+  report can't be written.
+
+*The new table*
+- On each committee, a party has at least its share rounded down, and no place if it has no strength.
+  It's at most one place behind a party that's no stronger, though that can add up across committees.
+- The other parties can't win or tie a vote on a required committee.
+- A wanted majority is only given up if no fair table has it along with the required ones and the
+  more important ones that were kept.
+- Marking committees that the new table would have left alone anyway never causes a refusal or
+  changes that table's distance, if Python gives the same figures both times. It can still change
+  which of several equally close tables is chosen.
+
+*The report*
+- Its names, shares, entries, `*` and `!` marks, totals and distances are right, to the nearest
+  thousandth.
+- Its exchanges turn the old table into the new one, and none changes a party's total or a
   committee's size. It says "No exchanges" just when the tables are the same.
 - The government's section is there just when the file has a government. Its figures and words are
-  right for each committee, including `impossible` and `outranked`, and so is the added distance.
-  This proof also stops at the cells.
-- The "Already sitting" line is there just when a committee is marked, after the new table, and names
-  just those committees, in order. This proof stops before control characters are replaced.
-- A refusal blames the sitting committees just when there would be a table without the marks. Those
-  that are picked are sitting ones, in order. They can't all be left alone, but could be if any one
-  were left out. The proof stops before these are put into sentences.
-- Any other refusal is about the chamber with no marks. It blames the totals just when they can't be
-  met even with no promises. It blames the majorities just when there's a fair table, but none with
-  all the required ones.
-- The majorities that are picked for a refusal are required ones, in the order of the committees.
-  They can't all be had, but could be if any one were left out. The test of whether some majorities
-  could be had without the promises is right. The proof stops before these are put into sentences.
-- The promises that are picked for a refusal can't all be kept, even if the others are given up.
-  The fewest places that a committee owes, or that a group must hold, are never overstated. The
-  proof stops before these are put into sentences.
+  right, including `impossible`, `outranked` and the added distance.
+- The "Already sitting" line is there just when a committee is marked. It comes after the new table,
+  and names just the marked committees, in order.
+
+These proofs cover the text of each cell. Laying the cells out, which also replaces control
+characters in names, is only tested.
+
+*A refusal*
+- Its first line blames the sitting committees just when there would be a table without the marks.
+  Otherwise the marks are ignored, and it blames the first of these that can't be met: the totals,
+  the promises, and the required majorities.
+- The sitting committees that are picked to explain it can't all be left alone, but could be if any
+  one were left out. They're in the file's order.
+- The required majorities that are picked can't all be had, but could be if any one were left out.
+  They're in the file's order too. Whether they could be had without the promises is worked out
+  correctly.
+- The promises that are picked can't all be kept, even if the others are given up. The fewest places
+  that a committee owes, or that a group must hold, are never overstated.
+
+Of a refusal's text, only the first line is proved. That the other lines show what was picked and
+worked out is only tested. When sitting committees are blamed, the promises, majorities and figures
+that follow suppose that just the listed committees sit, and that's only tested too.
 
 **Only tested.** The model is a slow program that lists every fair table of a small chamber.
-- That the search always ends with an answer that passes the checks, and that it breaks ties in
-  favor of the old table. It's compared with the model on 3,000 chambers, each with Python's totals
-  and with careless ones, on 3,000 with a government, and on 3,000 with marks drawn at random. It's
-  run on larger chambers too, and sixty committees with a dozen parties have to take under five
-  seconds with every majority asked for, and with few or many committees sitting.
+- That the command finishes without a panic, that its search finds an answer that passes the checks,
+  and that it breaks ties in favor of the old table. The search is compared with the model on 3,000
+  chambers, each with Python's totals and with careless ones, on 3,000 with a government, and on
+  3,000 with sitting marks drawn at random. It's run on larger chambers too. Sixty committees with a
+  dozen parties have to take under five seconds with every majority asked for, and with few or many
+  committees sitting.
 - That the exchanges are always found, can be made in order, and move no place twice.
 - That a good file and good figures are accepted, which files are refused and in what words, and
   which spellings count as the same name.
-- The lining up of columns, and the notes that explain the marks. The command's exit code and every
+- The lining up of columns, and the notes that explain `*` and `!`. The command's exit code and every
   word of its report are compared with the model on 500 chambers. So are the new table and the
-  government's section on 500 more, and the whole report on 500 with marks drawn at random.
+  government's section on 500 more, and the whole report on 500 with random sitting marks.
 - A refusal's sentences, and that its figures are exact. They're compared with the model for every
   kind of refusal, including impossible totals, conflicting majorities and sitting committees.
 - That Python agrees the totals by largest remainder, and how it makes the old table.
