@@ -43,3 +43,41 @@ The spec and the ticket allow each of these, but they could hurt the office.
 
 The agreed totals are still taken on trust, as the owner decided. With the old module altered to give
 Island 4 places for a share of 1.733, the command published a table.
+
+## 2027-01-08, at 7a3f4f1 (where the first review didn't look)
+**No bug found.** The five cases above are still open.
+
+### What was tried, on the built command
+- Impossible totals. A search of 720,000 small chambers found 122, and each got the right refusal
+  and figures, whatever its promises, government and marks.
+- 10,000 small chambers drawn for whole shares and ties, with the government near half, against a
+  new model that's exact and uses no flows. Every exit code, distance, number of moves, majority and
+  refusal agreed. On 5,473 of them the marks were also copied out as promises, as the office used to
+  do, and the new table was the same each time.
+- 126 chambers shaped like parliaments, with 24 to 96 committees and up to 230 independents, with
+  majorities and marks. The slowest took 6 s, and 0.6 s among those with under 30 parties.
+- Odd arguments and file names, an empty environment, Python's own variables, and a working folder
+  with its own committee_shares.py and fractions.py. The program moved, renamed and linked to.
+- 64 runs at once, a file rewritten during 400 runs, signals, and Python killed during its call.
+  None gave a wrong or partial table, and the signals left no process behind.
+- Names in Indic, Thai, Persian and East Asian scripts, emoji, ß, ligatures and split accents.
+
+### For the owner to decide
+The ticket and NOTES.md allow each of these, but they could mislead the office.
+
+6. **Marking a committee that was appointed from the *new* table takes its places back.** In
+   examples/assembly.json, the new table gives Finance 4 for Labour and 1 for Green. Suppose that the
+   office appoints those, and marks Finance before its next run. The command exits with 0 and says
+   `Already sitting: Finance`, with the old table's 5 for Labour and 0 for Green. Health changes too.
+   The ticket defines the mark by the old table, but once a new one is published, this is an easy
+   mistake. Promises are the only way to hold such a row. Recording the appointed places in the
+   file, as in case 1, would settle both.
+7. **A refusal can name a promise that it's no use giving up.** Take parties A, B and C with strengths
+   9, 6 and 3, and committees X, Y and Z of 9, 3 and 2 places. X and Y sit, and A is promised the 5
+   places that it already has on X. The refusal lists just Y, and says that it follows from the
+   promise on X. Drop the promise, and the file is still refused with the same figures, now for X and
+   Y. Each line is true (rule 14), but the whip may renegotiate a promise for nothing. A promise is
+   never named when the totals are impossible without it. Should the same go for sitting committees?
+8. **A name that was pasted with an invisible direction mark is hard to track down.** List a party as
+   `"\u200eשס"`, and promise a place to `"שס"`. The command says that this party isn't listed, though
+   the two look the same in the file. The tables leave such a mark out, and a refusal shows it as �.
