@@ -956,6 +956,39 @@ test "a committee that's both required and wanted is refused with 2" with scenar
   })
 }
 
+// The chamber in examples/assembly.json. The arguments are the other fields of two committees.
+fn assembly(finance: Str, education: Str) -> Text {
+  """
+    \{"parties": [\{"name": "Labour", "strength": 52}, \{"name": "Tory", "strength": 41},
+                 \{"name": "Liberal", "strength": 17}, \{"name": "Green", "strength": 6},
+                 \{"name": "Island", "strength": 4}],
+     "committees": [\{"name": "Finance", {finance}}, \{"name": "Health", "size": 9},
+                    \{"name": "Justice", "size": 9}, \{"name": "Education", {education}},
+                    \{"name": "Fisheries", "size": 7}, \{"name": "Petitions", "size": 7}],
+     "promises": [\{"party": "Island", "committee": "Fisheries", "places": 1}]}
+    """
+}
+
+test "an appointed place is kept when another committee is enlarged" with scenarios {
+  record = `"appointed": {"Labour": 4, "Tory": 3, "Liberal": 1, "Green": 1}`
+  with_input(assembly(`"size": 12`, `"size": 9, "sitting": true, ` + record), () => {
+    run = run_command("in.json")
+    expect run.exit_code == 0
+    expect words_in(run.stdout)[1][4].join(" ") == "Education 4 3 1 0 1 9"
+    expect words_in(run.stdout)[2][4].join(" ") == "Education 4 3 1 1 0 9"
+  })
+}
+
+test "a committee that was appointed from the new table keeps those places" with scenarios {
+  record = `"appointed": {"Labour": 4, "Tory": 4, "Liberal": 2, "Green": 1}`
+  with_input(assembly(`"size": 11, "sitting": true, ` + record, `"size": 9`), () => {
+    run = run_command("in.json")
+    expect run.exit_code == 0
+    expect words_in(run.stdout)[1][1].join(" ") == "Finance 5 4 2 0 0 11"
+    expect words_in(run.stdout)[2][1].join(" ") == "Finance 4 4 2 1 0 11"
+  })
+}
+
 // Stands in for a Python module that raises an exception, or else returns nothing useful.
 type BrokenModule { raises: Bool }
 
