@@ -13,18 +13,27 @@ pub type Places = Int where 0 <= it <= max_places
 type Name = Text where not unicode.trim(it).is_empty(), "can't be blank"
 
 pub data Party { name: Name, strength: Strength }
-pub data Committee { name: Name, size: Places, sitting: Bool = false }
+
+// `appointed` has each party's places, if the file records them. It only counts while it's sitting.
+pub data Committee { name: Name, size: Places, sitting: Bool, appointed: List<Int>? }
+
+// A record's numbers have no upper limit, since they have to add up to the committee's size.
+type Count = Int where it >= 0
+type Record = Map<Text, Count>
+
+data ListedCommittee { name: Name, size: Places, sitting: Bool = false, appointed: Record? }
 data Promise { party: Text, committee: Text, places: Places }
 data ListedGovernment { parties: List<Text>, required: List<Text> = [], wanted: List<Text> = [] }
 
 data Listing {
   parties: List<Party>,
-  committees: List<Committee>,
+  committees: List<ListedCommittee>,
   promises: List<Promise> = [],
   government: ListedGovernment?,
 }
 
 Listing is Json { null_is_none = false }
+ListedCommittee is Json { null_is_none = false }
 
 // The positions of the government's parties, and of the committees where it asks for a majority.
 // The most important wanted one is first. All three lists are empty if the file has no government.
@@ -42,6 +51,9 @@ pub type Chamber {
 }
   claim @total_strength == @parties.sum(party => party.strength), @total_strength > 0
   claim @promised.size == @committees.size, every row in @promised { row.size == @parties.size }
+  claim every committee in @committees {
+    if committee.appointed is some(row) { row.size == @parties.size }
+  }
   claim every c in @government.required { 0 <= c < @committees.size }
   claim every c in @government.wanted { 0 <= c < @committees.size }
 
@@ -57,6 +69,10 @@ pub type Mistake =
   | empty_government
   | unknown_in_government(kind: Kind, name: Text)
   | twice_in_government(kind: Kind, name: Text)
+  | appointed_but_not_sitting(committee: Text)
+  | unknown_in_record(committee: Text, party: Text)
+  | twice_in_record(committee: Text, party: Text)
+  | record_does_not_add_up(committee: Text, size: Places)
 
 pub type Kind = party | committee
 
@@ -75,21 +91,62 @@ pub Mistake is Shown {
       :unknown_in_government(kind, name) =>
         "the government names the {kind.name} {name}, which isn't listed"
       :twice_in_government(kind, name) => "the government names the {kind.name} {name} twice"
+      :appointed_but_not_sitting(committee) =>
+        "the committee {committee} has appointed places, but isn't marked as sitting"
+      :unknown_in_record(committee, party) =>
+        "the appointed places on {committee} name the party {party}, which isn't listed"
+      :twice_in_record(committee, party) =>
+        "the appointed places on {committee} name the party {party} twice"
+      :record_does_not_add_up(committee, size) =>
+        "the appointed places on {committee} don't add up to its size of {size}"
     }
   }
 }
 
-// The chamber has the file's parties and committees, in order, and just the file's promises and
-// government.
+// The chamber has the file's parties and committees, in order, and just the file's records,
+// promises and government.
 pub spec fn is_read_from(chamber: Chamber, text: [u8]) -> Bool {
   opaque
   any listing: Listing {
     json.means_strictly(json.unmarked(text), listing)
       and chamber.parties == listing.parties
-      and chamber.committees == listing.committees
+      and holds_committees(listing.parties, listing.committees, chamber.committees)
       and holds_promises(listing, listing.promises, chamber.promised)
       and holds_government(listing, chamber.government)
   }
+}
+
+spec fn holds_committees(
+  parties: [Party],
+  listed: [ListedCommittee],
+  committees: [Committee],
+) -> Bool {
+  committees.size == listed.size and every c, committee in committees {
+    committee.name == listed[c].name
+      and committee.size == listed[c].size
+      and committee.sitting == listed[c].sitting
+      and if listed[c].appointed is some(record) {
+        committee.sitting
+          and committee.appointed is some(row)
+          and holds_record(parties, record.entry_list(), row)
+      } else {
+        committee.appointed is none
+      }
+  }
+}
+
+// Each of a record's numbers is at its own party, and every other party has 0.
+spec fn holds_record(parties: [Party], entries: [MapEntry<Text, Count>], row: [Int]) -> Bool {
+  row.size == parties.size
+    and (every entry in entries {
+      any party in parties { is_same_name(entry.key, party.name) }
+    })
+    and every p, places in row {
+      (places == 0 or any entry in entries { is_same_name(entry.key, parties[p].name) })
+        and every entry in entries {
+          not is_same_name(entry.key, parties[p].name) or places == entry.value
+        }
+    }
 }
 
 spec fn holds_government(listing: Listing, government: Government) -> Bool {
@@ -153,9 +210,10 @@ pub fn Chamber.read(text: [u8]) -> Chamber {
 
   promised = promised_places(listing)
   government = read_government(listing)
+  committees = read_committees(listing)
   Chamber {
     parties: listing.parties,
-    committees: listing.committees,
+    committees,
     promised,
     government,
     total_strength: Int(strength),
@@ -214,6 +272,63 @@ fn promised_places(listing: Listing) -> Table {
   }
 
   promised
+}
+
+fn read_committees(listing: Listing) -> List<Committee> {
+  claim if succeeds {
+    holds_committees(listing.parties, listing.committees, result)
+  }
+
+  var committees = List<Committee>()
+  for c, listed in listing.committees {
+    invariant holds_committees(listing.parties, listing.committees[..c], committees)
+
+    var committee = Committee {
+      name: listed.name,
+      size: listed.size,
+      sitting: listed.sitting,
+      appointed: none,
+    }
+
+    if listed.appointed is some(record) {
+      if not listed.sitting { fail Mistake.appointed_but_not_sitting(listed.name) }
+      committee.appointed = appointed_places(listing.parties, listed, record.entry_list())
+    }
+
+    committees.push(committee)
+  }
+
+  committees
+}
+
+fn appointed_places(
+  parties: [Party],
+  committee: ListedCommittee,
+  entries: [MapEntry<Text, Count>],
+) -> List<Int> {
+  claim if succeeds { holds_record(parties, entries, result) }
+
+  known = positions_by_name(parties.map(party => party.name))
+  var row = List.filled(parties.size, 0), seen = Set<Int>()
+  for at, entry in entries {
+    invariant holds_record(parties, entries[..at], row)
+    invariant every earlier in entries[..at] {
+      every p, party in parties {
+        if is_same_name(earlier.key, party.name) { seen.has(p) }
+      }
+    }
+
+    party = known.get(unicode.name_key(entry.key))
+      else fail Mistake.unknown_in_record(committee.name, entry.key)
+    if not seen.add(party) { fail Mistake.twice_in_record(committee.name, entry.key) }
+    row[party] = entry.value
+  }
+
+  if row.sum(places => i128(places)) != committee.size {
+    fail Mistake.record_does_not_add_up(committee.name, committee.size)
+  }
+
+  row
 }
 
 fn read_government(listing: Listing) -> Government {

@@ -100,6 +100,62 @@ test "a committee is only sitting if it's marked true" {
   expect read_lists().sitting() == []
 }
 
+// The record is for Home Affairs, which has 4 places.
+fn read_with_record(record: Str) -> Chamber { read_with_mark("true, \"appointed\": {record}") }
+
+test "a record's names are matched as in promises, and a party that's left out has no places" {
+  (record, row) = each(
+    (`{"green ": 1, "RED": 3}`, [3, 1]),
+    (`{"Green": 4}`, [0, 4]),
+    (`{"Red": 4, "Green": 0}`, [4, 0]),
+  )
+  expect read_with_record(record).committees[1].appointed == row[..]
+  expect read_with_record(record).committees[0].appointed is none
+}
+
+test "a committee of no places can have an empty record" {
+  chamber = read_lists(committees: `{"name": "Art", "size": 0, "sitting": true, "appointed": {}}`)
+  expect chamber.committees[0].appointed == [0, 0]
+}
+
+test "a record needs a mark" {
+  mark = each("", `"sitting": false, `)
+  committee = `{"name": "Art", "size": 1, ` + mark + `"appointed": {"Red": 1}}`
+  expect read_lists(committees: committee) fails :appointed_but_not_sitting("Art")
+}
+
+test "a record can only name a listed party, once, even for no places" {
+  expect read_with_record(`{"Red": 4, "Blue": 0}`) fails :unknown_in_record("Home Affairs", "Blue")
+  record = each(`{"Red": 2, "red": 2}`, `{"Red": 0, "red": 4}`, `{"Red": 4, "red": 4}`)
+  expect read_with_record(record) fails :twice_in_record("Home Affairs", "red")
+}
+
+test "a record has to fill its committee exactly" {
+  record = each(
+    `{}`,
+    `{"Red": 3}`,
+    `{"Red": 3, "Green": 2}`,
+    `{"Red": 9223372036854775807, "Green": 9223372036854775807}`,
+  )
+  expect read_with_record(record) fails :record_does_not_add_up("Home Affairs", 4)
+}
+
+test "a malformed record isn't taken for a bare mark" {
+  record = each(
+    `null`,
+    `true`,
+    `[]`,
+    `[3, 1]`,
+    `[["Red", 4]]`,
+    `{"Red": 4, "Green": null}`,
+    `{"Red": "4"}`,
+    `{"Red": 2.5, "Green": 1.5}`,
+    `{"Red": 5, "Green": -1}`,
+    `{"Red": 4, "Red": 4}`,
+  )
+  expect read_with_record(record) fails :malformed(_)
+}
+
 fn read_with_government(government: Str) -> Government {
   Chamber.read(
     "\{\"parties\": [{two_parties}], \"committees\": [{two_committees}], "
@@ -168,4 +224,8 @@ test message {
   :empty_government                       => "the government has no parties"
   :unknown_in_government(:party, "Blue")  => "the government names the party Blue, which isn't listed"
   :twice_in_government(:committee, "Art") => "the government names the committee Art twice"
+  :appointed_but_not_sitting("Art")       => "the committee Art has appointed places, but isn't marked as sitting"
+  :unknown_in_record("Art", "Blue")       => "the appointed places on Art name the party Blue, which isn't listed"
+  :twice_in_record("Art", "Red")          => "the appointed places on Art name the party Red twice"
+  :record_does_not_add_up("Art", 1200)    => "the appointed places on Art don't add up to its size of 1200"
 }
