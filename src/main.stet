@@ -38,7 +38,7 @@ claim before report.comparison(agreed, table, _) {
 // Nobody loses a place on a committee that has started work.
 claim before report.comparison(agreed, table, _) {
   every c, committee in agreed.chamber.committees {
-    if committee.sitting { table[c] == agreed.old_table[c] }
+    if committee.sitting { table[c] == (committee.appointed else agreed.old_table[c]) }
   }
 }
 

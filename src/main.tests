@@ -4,7 +4,8 @@ import server/scenarios { CommandResult, run_command }
 import ./old_module { OldModule }
 import ./model { Case }
 import ./samples {
-  Source, draw, draw_sitting, governed_listing, governed_terms, listing, marked_listing, party_name,
+  Marks, Source, draw, draw_sitting, governed_listing, governed_terms, listing, marked_listing,
+  party_name,
 }
 
 // Runs a test's commands on a machine that has this text in the file in.json.
@@ -244,11 +245,12 @@ test "with a government, the exit code and the report agree with the slow model"
 
 test "with sitting committees, the exit code and the report agree with the slow model"
     with scenarios {
+  marks = each(Marks.all)
   var outputs = List<Text>()
   with_input(
     "",
     () => for seed in 0..500 {
-      (case, agreed) = draw_sitting(seed)
+      (case, agreed) = draw_sitting(marks, seed)
       scenarios.write_file("in.json", marked_listing(case))
       CommandResult { exit_code, stdout, stderr } = run_command("in.json")
       if not case.sitting.is_empty() { outputs.push(stdout + stderr) }
@@ -276,7 +278,10 @@ test "with sitting committees, the exit code and the report agree with the slow 
         == finalists.map(other => case.score(other, agreed.old_table)).min()
 
       names = case.sitting.map(c => "C{c + 1}")
-      expect not printed[3].any(line => names.any(name => line.has(name)))
+      for c in case.sitting {
+        is_touched = printed[3].any(line => line.has("C{c + 1}"))
+        expect is_touched == (case.kept(c) != agreed.old_table[c])
+      }
 
       sitting = if names.is_empty() { "" } else { "Already sitting: {names.join(", ")}\n" }
       var expected = [

@@ -1,7 +1,7 @@
 import random
 import ./model
 import ./obstacle { Obstacle }
-import ./samples { draw_sitting, governed_terms, marked_terms }
+import ./samples { Marks, draw_sitting, governed_terms, marked_terms }
 
 test "the table is the best with the majorities that the slow model keeps" {
   var refused = 0, changed = 0
@@ -32,9 +32,10 @@ fn published(terms: Terms) -> Table? {
 }
 
 test "the table is the best of those that leave the sitting committees alone" {
+  marks = each(Marks.all)
   var refused = 0, changed = 0
   for seed in 0..3000 {
-    (case, terms) = draw_sitting(seed)
+    (case, terms) = draw_sitting(marks, seed)
     allowed = case.finalists(case.fair_tables(terms.totals))
     unmarked = published(marked_terms(model.Case { ..case, sitting: [] }))
     table = published(terms) else {
@@ -43,7 +44,7 @@ test "the table is the best of those that leave the sitting committees alone" {
       continue
     }
 
-    expect allowed.has(table) and case.sitting.all(c => table[c] == terms.old_table[c])
+    expect allowed.has(table) and case.sitting.all(c => table[c] == case.kept(c))
     expect case.score(table, terms.old_table)
       == allowed.map(other => case.score(other, terms.old_table)).min()
     if unmarked != table { changed += 1 }
@@ -53,9 +54,10 @@ test "the table is the best of those that leave the sitting committees alone" {
 }
 
 test "marking a committee that's left alone anyway doesn't change the distance" {
+  marks = each(Marks.all)
   var tried = 0
   for seed in 0..1500 {
-    (case, terms) = draw_sitting(seed)
+    (case, terms) = draw_sitting(marks, seed)
     table = published(terms) else continue
     for c, row in table {
       if case.sitting.has(c) or row != terms.old_table[c] { continue }
@@ -67,6 +69,26 @@ test "marking a committee that's left alone anyway doesn't change the distance" 
   }
 
   expect tried > 500
+}
+
+test "recording a committee as it was published doesn't change the distance" {
+  var tried = 0
+  for seed in 0..1500 {
+    (case, terms) = draw_sitting(:recorded, seed)
+    table = published(terms) else continue
+    for c, row in table {
+      if case.sitting.has(c) or row == terms.old_table[c] { continue }
+      var later = model.Case { ..case, sitting: case.sitting + [c] }
+      later.appointed[c] = row
+      again = published(marked_terms(later))
+      expect again.map(other => other[c] == row) == true
+      expect again.map(other => case.score(other, terms.old_table))
+        == case.score(table, terms.old_table)
+      tried += 1
+    }
+  }
+
+  expect tried > 200
 }
 
 test "a wanted majority isn't given up for two less important ones" {

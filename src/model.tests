@@ -9,7 +9,8 @@ pub data Case {
   required: List<Int> = [],
   wanted: List<Int> = [],
   sitting: List<Int> = [],
-  old_table: List<List<Int>> = [],  // It's only needed if a committee is sitting.
+  appointed: Map<Int, List<Int>> = Map(),  // The records of those that have one, if they sit.
+  old_table: List<List<Int>> = [],         // It's only needed if a committee is sitting.
 }
 
 // The numbers are small, so that ties and whole shares are common. Most promises ask for a share to
@@ -135,7 +136,17 @@ fn Case.fair_rows(self, c: Int) -> List<List<Int>> {
     rows = longer
   }
 
-  rows.filter(row => row.sum() == @sizes[c] and (not @sitting.has(c) or row == @old_table[c]))
+  rows.filter(row => row.sum() == @sizes[c] and (not @sitting.has(c) or row == @kept(c)))
+}
+
+// The places that a sitting committee has to keep.
+pub fn Case.kept(self, c: Int) -> List<Int> { @appointed.get(c) else @old_table[c] }
+
+// A row that fills the committee. It's usually rounded, but owes nothing to the old table.
+pub fn Case.random_row(self, c: Int, edit rng: random.Rng) -> List<Int> {
+  if rng.below(8) == 0 { return @careless_table(rng.below(1000))[c] }
+  rows = Case { ..self, promises: [], sitting: [] }.fair_rows(c)
+  rows[rng.below(rows.size)]
 }
 
 // The fewest and the most places that some parties can hold together, on committees that are filled

@@ -1,7 +1,7 @@
 import ./chamber { Chamber }
 import ./model
 import ./samples {
-  Source, draw, draw_sitting, governed_listing, governed_terms, listing, marked_listing,
+  Marks, Source, draw, draw_sitting, governed_listing, governed_terms, listing, marked_listing,
   marked_terms, party_name, terms_of,
 }
 
@@ -92,7 +92,7 @@ fn true_reasons(case: model.Case, totals: [Int]) -> List<Text> {
       (down, up) = case.roundings(c, p)
       owed += max(down, case.promised(c, p))
       if case.sitting.has(c) {
-        held = case.old_table[c][p]
+        held = case.kept(c)[p]
         entry = "{party_name(p)} has {in_words(held)} on C{c + 1}, which"
         if not down <= held <= up {
           reasons.push("{entry} isn't its exact share rounded up or down.")
@@ -312,9 +312,10 @@ fn expect_consequence(case: model.Case, totals: [Int], lines: [Text]) {
 
 test "the sitting committees that are blamed conflict, with none to spare, for a true reason" {
   set_time_limit(120s)
+  marks = each(Marks.all)
   var refusals = List<Text>(), several = 0, spared = 0
   for seed in 0..12_000 {
-    (case, terms) = draw_sitting(seed)
+    (case, terms) = draw_sitting(marks, seed)
     totals = terms.totals
     if has_table(case, totals) or not has_table(model.Case { ..case, sitting: [] }, totals) {
       continue

@@ -77,25 +77,39 @@ pub fn marked_listing(case: Case) -> Text {
 
   for c in case.sitting {
     name = "\"name\": \"C{c + 1}\""
-    text = text.replace(name, "{name}, \"sitting\": true")
+    record = case.appointed.get(c).map(row => ", \"appointed\": {record_of(row)}") else ""
+    text = text.replace(name, "{name}, \"sitting\": true{record}")
   }
 
   text
+}
+
+// The parties are in reverse order, and those with no places are left out.
+fn record_of(row: [Int]) -> Text {
+  parties = List.filled_by(row.size, p => p).filter(p => row[p] > 0).reversed()
+  "\{" + parties.map(p => "\"{party_name(p)}\": {row[p]}").join(", ") + "}"
 }
 
 pub fn marked_terms(case: Case) -> Terms {
   Terms.ask_old_module(Chamber.read(marked_listing(case)))
 }
 
+// Whether the sitting committees all have bare marks, or most have a record of their places.
+pub type Marks = bare | recorded
+
 // Any number of the committees are sitting. Most of these chambers have a government, and half have
 // no promises, since the old table knows nothing of those and so breaks many.
-pub fn draw_sitting(seed: Int) -> (Case, Terms) {
+pub fn draw_sitting(marks: Marks, seed: Int) -> (Case, Terms) {
   var rng = random.new(u64(seed) + 1_000_000)
   var case = if rng.below(4) == 0 { model.random_case(seed) } else { model.governed_case(seed) }
   if rng.below(2) == 0 { case.promises = [] }
 
   rarity = 2 + rng.below(3)
   case.sitting = List.filled_by(case.sizes.size, c => c).filter(_ => rng.below(rarity) == 0)
+  for c in copy case.sitting {
+    if marks is :recorded and rng.below(4) > 0 { case.appointed[c] = case.random_row(c, edit rng) }
+  }
+
   terms = marked_terms(case)
   (Case { ..case, old_table: terms.old_table }, terms)
 }
