@@ -1,12 +1,7 @@
 # Notes
 
 ## Open questions for the owner
-1. What should happen when a sitting committee can't be left alone? Its old row may have an entry
-   that isn't a rounded share (a `*`), break a promise (a `!`), lack a required majority, or leave
-   the other committees no way to meet the totals, promises and required majorities. The ticket
-   doesn't say, and doesn't lift rules 1 to 4 or 10. So the command exits with 1, publishes no table
-   and names the committees (rule 14). The old module patches its last committees, so these often
-   have a `*`. If the office has really appointed one like that, should rule 3 give way there?
+None.
 
 ## Rules that must always hold
 1. Every committee is filled exactly.
@@ -19,8 +14,8 @@
    that were kept, is closer to the exact shares.
 7. The printed exchanges turn the old table into the new one, and none of them changes a party's
    total or a committee's size.
-8. The parties, committees, sitting committees, promises and government are just those in the file,
-   and the printed tables, marks, distances and majorities are those of that chamber.
+8. The parties, committees, sitting committees, records, promises and government are just those in
+   the file, and the printed tables, marks, distances and majorities are those of that chamber.
 9. If no table can keep rules 1 to 4, the refusal blames the totals if they can't be met even with
    no promises, and otherwise the promises. Its figures are true, and follow from just the promises
    that it names.
@@ -32,13 +27,15 @@
 12. A refusal blames the majorities only if some table keeps rules 1 to 4. The required committees
     that it lists can't all be had, but could be if any one were left out. It says that they could
     be had without the promises just when that's so.
-13. In a published table, a sitting committee has the same places as in the old table, and no
-    exchange touches it. It's never left alone by breaking rules 1 to 4 or 10.
+13. In a published table, a committee with a record has exactly those places, whatever else is
+    edited in the file. One with a bare mark has its places in the old table. An exchange touches
+    either just where that differs from the old table. Neither is ever left alone by breaking rules
+    1 to 4 or 10, even if it was appointed with a `*`.
 14. A refusal blames the sitting committees just when there would be a table if none were sitting.
     Those that it lists can't all be left alone, but could be if any one were left out, and the rest
     of the refusal takes just those as sitting. Any other refusal is the same as if none were.
-15. Marking a committee that the new table would have left alone anyway never changes the new
-    table's distance.
+15. Marking a committee that the new table would have left alone anyway, or recording the places
+    that the new table gives it, never changes the new table's distance.
 
 ## Other rules
 - The old module's totals stand, on trust. It shares out all the places by largest remainder, and a
@@ -60,9 +57,10 @@
   tie that's left depends on the order of the file, so the same file always gives the same table.
 - Promises, rounding, majorities and sitting committees come before distance, so the new table can
   be further from the shares than the old one.
-- The old table is worked out afresh from each file. So if the strengths, the sizes or the order of
-  the lists change, a sitting committee's places may not be those that it was appointed with.
-- The old module knows nothing of promises. Its table is printed as it is, with faults marked.
+- A record may give a party 0, but the party still has to be listed. A malformed record, such as one
+  with a negative number or the very same spelling twice, is reported by its position in the file.
+- The old module knows nothing of promises or records. Its table is printed as it is, with faults
+  marked.
 - The exchanges move as few places as possible, but aren't always the fewest exchanges.
 - A refusal gives one obstacle, though there may be more. The promises that it names can't all be
   kept, but a shorter list may be impossible too.

@@ -72,23 +72,36 @@ with none to spare. It adds a line if those could be had without the promises.
       8 of 14 places on Justice
 
 ### Committees that already sit
-A committee that has been appointed from the old table can be marked. `false` is the same as no mark.
+Once a committee has been appointed, mark it as sitting and record its places:
 
-    {"name": "Finance", "size": 11, "sitting": true}
+    {"name": "Education", "size": 9, "sitting": true,
+     "appointed": {"Labour": 4, "Tory": 3, "Liberal": 1, "Green": 1}}
 
-It keeps its places in the old table, and the others are rounded around it. Only the tables that
-leave it alone count when a wanted majority is kept or called `impossible`, and in what the
-majorities add to the distance. A line under the new table's distances names the marked committees:
+It keeps exactly those places, whatever else is edited, and the others are rounded around it. A
+party that's left out has none. The record needs the mark, can name each listed party once, and has
+to add up to the committee's size. The old table is printed as ever, so the exchanges touch the
+committee just where its record differs from that.
+
+A bare mark, with no record, keeps the committee's places in the old table, and `false` is the same
+as no mark. **Prefer the record.** The old table is worked out afresh on each run, so changing a
+strength, the order of a list or even another committee's size can move a place on a committee with
+a bare mark, with no warning. And if it was appointed from the *new* table, a bare mark puts it back
+to the old one.
+
+Only the tables that leave the sitting committees alone count when a wanted majority is kept or
+called `impossible`, and in what the majorities add to the distance. A line under the new table's
+distances names them:
 
     Already sitting: Finance, Justice
 
-A mark lifts no other rule. So there's no table if a sitting committee has a `*` or a `!` in the old
-table, lacks a required majority, or leaves the others no way to keep the rules. The refusal lists
-sitting committees that conflict, with none to spare, and says what would go wrong. But if there
-would be no table even without the marks, it's the refusal that the unmarked file would get.
+A mark or a record lifts no other rule. So there's no table if a sitting committee's places aren't
+rounded shares, break a promise, lack a required majority, or leave the others no way to keep the
+rules. The refusal lists sitting committees that conflict, with none to spare, and says what would
+go wrong. But if there would be no table even with none sitting, it's the refusal that the file
+would get with no marks or records.
 
     fair-shares: no new table: the sitting committees can't all be left alone
-    Suppose that just these keep their places in the old table:
+    Suppose that just these keep their places:
       Petitions
     Labour has 2 places on Petitions, which isn't its exact share rounded up or down.
 
@@ -117,14 +130,13 @@ about a minute if 381 are sitting and 132 of them conflict.
 
 ## How far to trust it
 A table is *fair* if it fills every committee, gives every party its total, has each share rounded
-up or down, keeps every promise, and has the old table's places on each sitting committee.
+up or down, keeps every promise, and leaves each sitting committee with the places in its record, or
+with its places in the old table if it has none.
 
 Two things are taken on trust:
 - **The agreed totals.** They come from Python, and nothing checks that a party's total is near its
   share of all the places.
-- **That the old table shows who was appointed.** It's worked out afresh from the file on each run.
-  So changing a strength, the order of a list or even another committee's size can change a sitting
-  committee's places in both tables, with no warning. After such an edit, compare them by hand.
+- **That the old table shows who was appointed to a committee with a bare mark.** A record avoids this.
 
 **Checked on every run.** These checks are proved to be enough. If one fails, the command prints no
 table. It exits with 4 for the first, and panics with 101 for the others.
@@ -132,19 +144,20 @@ table. It exits with 4 for the first, and panics with 101 for the others.
 - The new table is fair, and has the required majorities and the wanted ones that were kept. No
   other fair table with those is closer to the exact shares.
 - When the command finds that no fair table is possible, or none with some majorities, there's none.
-- No exchange touches a sitting committee, or any other that's the same in both tables.
+- No exchange touches a committee that's the same in both tables, as one with a bare mark is.
 
 **Proved,** for every run that finishes and passes those checks.
 
 *The file and the exit code*
-- The command works from just the parties, committees, sitting marks, promises and government in the
-  file, and from the figures that Python returned for them.
+- The command works from just the parties, committees, sitting marks, records, promises and
+  government in the file, and from the figures that Python returned for them.
 - Once the file and those figures are accepted, it refuses just when no table is both fair and has
   every required majority. It then exits with 1 and prints no report. Nothing else exits with 1.
 - Otherwise it prints one report, on the table that was checked. It exits with 0, or with 3 if the
   report can't be written.
 
 *The new table*
+- A committee with a record in the file has exactly those places.
 - On each committee, a party has at least its share rounded down, and no place if it has no strength.
   It's at most one place behind a party that's no stronger, though that can add up across committees.
 - The other parties can't win or tie a vote on a required committee.
@@ -187,15 +200,17 @@ that follow suppose that just the listed committees sit, and that's only tested 
 - That the command finishes without a panic, that its search finds an answer that passes the checks,
   and that it breaks ties in favor of the old table. The search is compared with the model on 3,000
   chambers, each with Python's totals and with careless ones, on 3,000 with a government, and on
-  3,000 with sitting marks drawn at random. It's run on larger chambers too. Sixty committees with a
-  dozen parties have to take under five seconds with every majority asked for, and with few or many
-  committees sitting.
+  3,000 with sitting marks drawn at random, both bare and with records. It's run on larger chambers
+  too. Sixty committees with a dozen parties have to take under five seconds with every majority
+  asked for, and with few or many committees sitting.
+- That recording a committee's places in the new table doesn't change that table's distance.
 - That the exchanges are always found, can be made in order, and move no place twice.
 - That a good file and good figures are accepted, which files are refused and in what words, and
   which spellings count as the same name.
 - The lining up of columns, and the notes that explain `*` and `!`. The command's exit code and every
   word of its report are compared with the model on 500 chambers. So are the new table and the
-  government's section on 500 more, and the whole report on 500 with random sitting marks.
+  government's section on 500 more, and the whole report on 500 with random sitting marks, both
+  bare and with records.
 - A refusal's sentences, and that its figures are exact. They're compared with the model for every
   kind of refusal, including impossible totals, conflicting majorities and sitting committees.
 - That Python agrees the totals by largest remainder, and how it makes the old table.

@@ -25,7 +25,7 @@ pub spec fn lead_to(before: Table, exchanges: [Exchange], after: Table) -> Bool 
   }
 }
 
-// No move is on a committee that's the same in both tables, as a sitting one is.
+// No move is on a committee that's the same in both tables, as one with a bare mark is.
 pub spec fn is_needed(before: Table, moves: [Move], after: Table) -> Bool {
   every move in moves { before.get(move.committee) != after.get(move.committee) }
 }

@@ -14,9 +14,9 @@ pub type Obstacle =
   | committee_too_small(committee: Int)
   // A group of parties can't help holding more than their totals. There's a flag for each party.
   | group_over_total(is_member: List<Bool>)
-  // An old entry on a sitting committee isn't its share, rounded up or down.
+  // An entry that a sitting committee keeps isn't its share, rounded up or down.
   | sitting_not_rounded(committee: Int, party: Int)
-  // An old entry on a sitting committee is less than was promised.
+  // An entry that a sitting committee keeps is less than was promised.
   | sitting_breaks_promise(committee: Int, party: Int)
 
 // Checks that the obstacle is real.
@@ -46,9 +46,9 @@ pub fn Obstacle.blocks(self, terms: Terms) -> Bool {
     :group_over_total(is_member) => is_member.size == terms.totals.size
       and fewest_held(terms, is_member) > group_total(terms, is_member)
     :sitting_not_rounded(c, p) => is_sitting_entry(terms, c, p)
-      and not terms.rounded_down(c, p) <= terms.old_table[c][p] <= terms.rounded_up(c, p)
+      and not terms.rounded_down(c, p) <= terms.kept(c)[p] <= terms.rounded_up(c, p)
     :sitting_breaks_promise(c, p) =>
-      is_sitting_entry(terms, c, p) and terms.old_table[c][p] < terms.chamber.promised[c][p]
+      is_sitting_entry(terms, c, p) and terms.kept(c)[p] < terms.chamber.promised[c][p]
   }
 }
 
@@ -258,7 +258,7 @@ pub fn Obstacle.promises(self, terms: Terms) -> List<(Int, Int)> {
       // No promise is to blame, since the entry would be ruled out without any.
       prove every table: Table {
         if is_rounding(terms, table) and is_sitting_entry(terms, c, p) {
-          table[c][p] == terms.old_table[c][p]
+          table[c][p] == terms.kept(c)[p]
             and terms.rounded_down(c, p) <= table[c][p] <= terms.rounded_up(c, p)
         }
       }

@@ -32,7 +32,7 @@ pub fn explain_marked(terms: Terms) -> Text {
   }
 
   listed = sitting.conflict(terms)
-  var lines: List<Text> = ["Suppose that just these keep their places in the old table:"]
+  var lines: List<Text> = ["Suppose that just these keep their places:"]
   for c in listed { lines.push("  {terms.chamber.committees[c].name}") }
   marked = terms.with_sitting(listed)
   proof sitting.marks_decide(marked, terms, listed)
@@ -142,13 +142,13 @@ fn reason(terms: Terms, obstacle: Obstacle) -> Text {
     }
     :group_over_total(is_member) => group_reason(terms, is_member)
     :sitting_not_rounded(c, p) =>
-      "{old_entry(terms, c, p)}, which isn't its exact share rounded up or down."
-    :sitting_breaks_promise(c, p) => "{old_entry(terms, c, p)}, which is fewer than were promised."
+      "{kept_entry(terms, c, p)}, which isn't its exact share rounded up or down."
+    :sitting_breaks_promise(c, p) => "{kept_entry(terms, c, p)}, which is fewer than were promised."
   }
 }
 
-fn old_entry(terms: Terms, c: Int, p: Int) -> Text {
-  places = terms.old_table[c][p].with_noun("place")
+fn kept_entry(terms: Terms, c: Int, p: Int) -> Text {
+  places = terms.kept(c)[p].with_noun("place")
   "{terms.chamber.parties[p].name} has {places} on {terms.chamber.committees[c].name}"
 }
 

@@ -254,7 +254,7 @@ test "a sitting committee breaks a promise, and its name can't add a line" {
   text = marked_listing(case).replace(`"C1"`, `"Home\nAffairs"`)
   expect explain_marked(Terms.ask_old_module(Chamber.read(text))).lines() == [
     "no new table: the sitting committees can't all be left alone",
-    "Suppose that just these keep their places in the old table:",
+    "Suppose that just these keep their places:",
     "  Home\u{fffd}Affairs",
     "B has 1 place on Home\u{fffd}Affairs, which is fewer than were promised.",
     "It follows from these promises:",

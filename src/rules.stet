@@ -38,13 +38,13 @@ pub spec fn is_allowed(terms: Terms, committee: Int, party: Int, places: Int) ->
   is_open(terms, committee, party, places) and places >= terms.chamber.promised[committee][party]
 }
 
-// The entry is its exact share rounded up or down. On a sitting committee, it's also the old one.
+// The entry is its exact share rounded up or down. On a sitting committee, it's also the kept one.
 pub spec fn is_open(terms: Terms, committee: Int, party: Int, places: Int) -> Bool {
   chamber = terms.chamber
   0 <= committee < chamber.committees.size
     and 0 <= party < chamber.parties.size
     and error(chamber, committee, party, places) < chamber.total_strength
-    and (not chamber.committees[committee].sitting or places == terms.old_table[committee][party])
+    and (not chamber.committees[committee].sitting or places == terms.kept(committee)[party])
 }
 
 // The table is fair, and the government has a majority on each of these committees.
@@ -101,14 +101,14 @@ pub spec fn error(chamber: Chamber, committee: Int, party: Int, places: Int) -> 
 pub fn least(terms: Terms, committee: Int, party: Int) -> Int {
   owed = max(terms.rounded_down(committee, party), terms.chamber.promised[committee][party])
   if not terms.chamber.committees[committee].sitting { return owed }
-  max(owed, terms.old_table[committee][party])
+  max(owed, terms.kept(committee)[party])
 }
 
 // The most places that a fair table can give a party on a committee.
 pub fn most(terms: Terms, committee: Int, party: Int) -> Int {
   rounded = terms.rounded_up(committee, party)
   if not terms.chamber.committees[committee].sitting { return rounded }
-  min(rounded, terms.old_table[committee][party])
+  min(rounded, terms.kept(committee)[party])
 }
 
 pub fn check_fair(terms: Terms, table: Table) -> Bool {

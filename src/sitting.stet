@@ -6,10 +6,10 @@ import ./rounding
 import ./rules { controls, distance, error, is_fair, is_fair_with, is_possible_with }
 import ./terms { Terms, adds_up, is_marked_as }
 
-// Each party has the same places on these committees as in the old table.
+// These committees have the places in their records, or else those in the old table.
 pub spec fn leaves_alone(terms: Terms, committees: [Int], table: Table) -> Bool {
   table.size == terms.old_table.size and every c, row in table {
-    if committees.has(c) { row == terms.old_table[c] }
+    if committees.has(c) { row == terms.kept(c) }
   }
 }
 

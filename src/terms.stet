@@ -139,6 +139,7 @@ pub spec fn is_marked_as(marked: Terms, terms: Terms, sitting: [Int]) -> Bool {
     and every c, committee in chamber.committees {
       committee.name == terms.chamber.committees[c].name
         and committee.size == terms.chamber.committees[c].size
+        and committee.appointed == terms.chamber.committees[c].appointed
         and committee.sitting == sitting.has(c)
     }
 }
@@ -147,6 +148,11 @@ pub fn Terms.with_sitting(self, sitting: [Int]) -> Terms {
   claim is_marked_as(result, self, sitting)
 
   Terms { ..self, chamber: @chamber.with_sitting(sitting) }
+}
+
+// The places that a committee keeps if it's sitting: those in its record, or else its old ones.
+pub fn Terms.kept(self, committee: Int) -> [Int] {
+  if @chamber.committees[committee].appointed is some(row) { row } else { @old_table[committee] }
 }
 
 pub fn Terms.rounded_down(self, committee: Int, party: Int) -> Int {

@@ -19,7 +19,7 @@ sizes.append(10**6 - sum(sizes))
 ranking = [f"{c}" for c in rng.sample(range(60), 60)]
 
 
-def run(sitting, wanted=ranking):
+def run(sitting, wanted=ranking, records=()):
     """The government is the first six parties. The run has to end within five seconds."""
     chamber = {
         "parties": [{"name": f"{p}", "strength": n} for p, n in enumerate(strengths)],
@@ -28,6 +28,8 @@ def run(sitting, wanted=ranking):
         ],
         "government": {"parties": list("012345"), "wanted": wanted},
     }
+    for committee, row in zip(chamber["committees"], records):
+        committee["appointed"] = {f"{p}": int(places) for p, places in enumerate(row[1:-1])}
     with open("chamber.json", "w") as file:
         json.dump(chamber, file)
     command = [os.environ["PROGRAM"], "chamber.json"]
@@ -54,6 +56,13 @@ untouched = [c for c in range(60) if new[c] == old[c]]
 assert 0 < len(untouched) < 60
 assert publish(untouched, ranking[:10])[1][61][-1] == new[61][-1]
 publish(range(15))
+
+# Appointing committees from the new table, and recording them, keeps their rows and the distance.
+for count in (30, 60):
+    done = run(range(count), ranking[:10], new[:count])
+    assert done.returncode == 0
+    again = [line.split() for line in done.stdout.split("\n\n")[2].splitlines()[1:]]
+    assert again[:count] == new[:count] and again[61][-1] == new[61][-1]
 
 # Each of these rows is rounded, but together they leave the others no way to meet the totals.
 rounded = [c for c in range(60) if "*" not in "".join(old[c])]
