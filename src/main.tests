@@ -1116,6 +1116,41 @@ test "a record that isn't rounded ends with 1, and no table" with scenarios {
   })
 }
 
+test "a promise isn't blamed if the sitting committees conflict without it" with scenarios {
+  promises: List<(Int, Int, Int)> = each([], [(0, 0, 5)])
+  case = Case { strengths: [9, 6, 3], sizes: [9, 3, 2], promises, sitting: [0, 1] }
+  with_input(marked_listing(case), () => {
+    expect run_command("in.json") == CommandResult {
+      exit_code: 1,
+      stderr: """
+        fair-shares: no new table: the sitting committees can't all be left alone
+        Suppose that just these keep their places:
+          C1
+          C2
+        A would hold at least 8 places, against 7 agreed.
+
+        """,
+    }
+  })
+}
+
+test "a broken promise isn't blamed on a sitting committee that isn't rounded either"
+    with scenarios {
+  case = Case { strengths: [10, 11, 3], sizes: [4, 4, 1, 4], promises: [(3, 0, 2)], sitting: [3] }
+  with_input(marked_listing(case), () => {
+    expect run_command("in.json") == CommandResult {
+      exit_code: 1,
+      stderr: """
+        fair-shares: no new table: the sitting committees can't all be left alone
+        Suppose that just these keep their places:
+          C4
+        C has 2 places on C4, which isn't its exact share rounded up or down.
+
+        """,
+    }
+  })
+}
+
 // Stands in for a Python module that raises an exception, or else returns nothing useful.
 type BrokenModule { raises: Bool }
 
