@@ -4,9 +4,11 @@ import ./chamber { Table }
 import ./majorities
 import ./obstacle { Obstacle, fewest_held, group_total, places_owed }
 import ./rounding
-import ./rules { is_fair, is_impossible, is_possible_with, is_rounding, smallest_majority }
+import ./rules {
+  is_fair, is_impossible, is_possible_unpromised, is_possible_with, is_rounding, smallest_majority,
+}
 import ./sitting { is_possible_leaving }
-import ./terms { Terms, is_marked_as }
+import ./terms { Terms, is_marked_as, is_unpromised, promises_nothing }
 
 const blames_totals = "no new table: the agreed totals can't be met, even with no promises"
 const blames_promises = "no new table: the promised places can't all be kept"
@@ -22,6 +24,22 @@ pub fn explain_marked(terms: Terms) -> Text {
   } else {
     (any explain(_, _) returned why { result == why })
       or any explain_majorities(_, _) returned why { result == why }
+  }
+
+  // The whip isn't sent to give up a promise if there would be no table without any.
+  spec required = terms.chamber.government.required
+  claim before Obstacle.promises(_, supposed) {
+    not is_possible_leaving(terms, [])
+      or is_possible_unpromised(terms, required)
+      or promises_nothing(supposed.chamber)
+  }
+
+  claim before sitting.conflict(blamed) {
+    if is_possible_unpromised(terms, required) {
+      identical(blamed, terms)
+    } else {
+      is_unpromised(blamed, terms)
+    }
   }
 
   unmarked = terms.with_sitting([])
@@ -112,9 +130,7 @@ fn printable(lines: [Text]) -> Text {
 }
 
 fn are_possible_unpromised(terms: Terms, committees: [Int]) -> Bool {
-  claim result == any table: Table {
-    is_rounding(terms, table) and every c in committees { rules.controls(terms.chamber, table, c) }
-  }
+  claim result == is_possible_unpromised(terms, committees)
 
   unpromised = terms.without_promises()
   prove every table: Table { is_fair(unpromised, table) == is_rounding(terms, table) }

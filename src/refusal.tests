@@ -313,15 +313,23 @@ fn expect_consequence(case: model.Case, totals: [Int], lines: [Text]) {
 test "the sitting committees that are blamed conflict, with none to spare, for a true reason" {
   set_time_limit(120s)
   marks = each(Marks.all)
-  var refusals = List<Text>(), several = 0, spared = 0
+  var refusals = List<Text>(), several = 0, spared = 0, promises_spared = 0
   for seed in 0..12_000 {
-    (case, terms) = draw_sitting(marks, seed)
+    (drawn, terms) = draw_sitting(marks, seed)
     totals = terms.totals
-    if has_table(case, totals) or not has_table(model.Case { ..case, sitting: [] }, totals) {
+    if has_table(drawn, totals) or not has_table(model.Case { ..drawn, sitting: [] }, totals) {
       continue
     }
 
+    // If it's no use giving up the promises, the refusal is that of a file without them.
     text = explain_marked(terms)
+    unpromised = model.Case { ..drawn, promises: [] }
+    case = if has_table(unpromised, totals) { drawn } else { unpromised }
+    if case != drawn {
+      expect text == explain_marked(marked_terms(unpromised)) and not text.contains("promise")
+      promises_spared += 1
+    }
+
     lines = text.lines().map(line => "{line}")
     listed = case.sitting.filter(c => lines.has("  C{c + 1}"))
     expect lines[0] == blames_sitting
@@ -337,7 +345,7 @@ test "the sitting committees that are blamed conflict, with none to spare, for a
     if listed.size < case.sitting.size { spared += 1 }
   }
 
-  expect several >= 10 and spared >= 50
+  expect several >= 10 and spared >= 50 and promises_spared >= 20
   for words in ["which isn't", "is fewer", "at least", "at most", "Then", "without the promises"] {
     expect refusals.count(text => text.contains(words)) >= 5
   }

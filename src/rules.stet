@@ -56,6 +56,13 @@ pub spec fn is_possible_with(terms: Terms, majorities: [Int]) -> Bool {
   any table: Table { is_fair_with(terms, majorities, table) }
 }
 
+// There would be a table with these majorities if nothing had been promised.
+pub spec fn is_possible_unpromised(terms: Terms, majorities: [Int]) -> Bool {
+  any table: Table {
+    is_rounding(terms, table) and every c in majorities { controls(terms.chamber, table, c) }
+  }
+}
+
 // The table is fair with these majorities, and no other such table is closer to the exact shares.
 pub spec fn is_closest_with(terms: Terms, majorities: [Int], table: Table) -> Bool {
   is_fair_with(terms, majorities, table) and every other: Table {

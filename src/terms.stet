@@ -123,7 +123,26 @@ pub fn is_complete(chamber: Chamber, totals: [Int], table: Table) -> Bool {
   true
 }
 
+pub spec fn promises_nothing(chamber: Chamber) -> Bool {
+  every row in chamber.promised {
+    every places in row { places == 0 }
+  }
+}
+
+// Nothing is promised in `unpromised`, and everything else is as in `terms`.
+pub spec fn is_unpromised(unpromised: Terms, terms: Terms) -> Bool {
+  chamber = unpromised.chamber
+  promises_nothing(chamber)
+    and unpromised.totals == terms.totals
+    and unpromised.old_table == terms.old_table
+    and chamber.parties == terms.chamber.parties
+    and chamber.committees == terms.chamber.committees
+    and chamber.government == terms.chamber.government
+}
+
 pub fn Terms.without_promises(self) -> Terms {
+  claim is_unpromised(result, self)
+
   Terms { ..self, chamber: @chamber.without_promises() }
 }
 
