@@ -34,6 +34,9 @@ None.
 14. A refusal blames the sitting committees just when there would be a table if none were sitting.
     Those that it lists can't all be left alone, but could be if any one were left out, and the rest
     of the refusal takes just those as sitting. Any other refusal is the same as if none were.
+    When they're blamed, a promise is named only if there would be a table with no promises.
+    Otherwise the refusal is exactly the one that the file would get with none, so its list has none
+    to spare with no promises made.
 15. Marking a committee that the new table would have left alone anyway, or recording the places
     that the new table gives it, never changes the new table's distance.
 

@@ -98,7 +98,8 @@ A mark or a record lifts no other rule. So there's no table if a sitting committ
 rounded shares, break a promise, lack a required majority, or leave the others no way to keep the
 rules. The refusal lists sitting committees that conflict, with none to spare, and says what would
 go wrong. But if there would be no table even with none sitting, it's the refusal that the file
-would get with no marks or records.
+would get with no marks or records. And if the sitting committees conflict even with no promises,
+it's the refusal that the file would get with none, so no promise is named for nothing.
 
     fair-shares: no new table: the sitting committees can't all be left alone
     Suppose that just these keep their places:
@@ -185,7 +186,8 @@ characters in names, is only tested.
   Otherwise the marks are ignored, and it blames the first of these that can't be met: the totals,
   the promises, and the required majorities.
 - The sitting committees that are picked to explain it can't all be left alone, but could be if any
-  one were left out. They're in the file's order.
+  one were left out. They're in the file's order. If there would be no table even with no promises,
+  they're picked, and the obstacle is found, as if nothing had been promised.
 - The required majorities that are picked can't all be had, but could be if any one were left out.
   They're in the file's order too. Whether they could be had without the promises is worked out
   correctly.
@@ -194,7 +196,8 @@ characters in names, is only tested.
 
 Of a refusal's text, only the first line is proved. That the other lines show what was picked and
 worked out is only tested. When sitting committees are blamed, the promises, majorities and figures
-that follow suppose that just the listed committees sit, and that's only tested too.
+that follow suppose that just the listed committees sit, and that's only tested too. So is that the
+words are exactly those for the file with no promises, if that would be refused.
 
 **Only tested.** The model is a slow program that lists every fair table of a small chamber.
 - That the command finishes without a panic, that its search finds an answer that passes the checks,

@@ -16,7 +16,8 @@ const blames_majorities = "no new table: the required majorities can't all be ke
 const blames_sitting = "no new table: the sitting committees can't all be left alone"
 
 // For a chamber with sitting committees. They're only blamed if there would be a table without
-// their marks, and otherwise the refusal is the one that the unmarked chamber would get.
+// their marks, and otherwise the refusal is the one that the unmarked chamber would get. If they
+// conflict even with no promises, it's the one that the chamber would get without those.
 pub fn explain_marked(terms: Terms) -> Text {
   proved require not is_possible_with(terms, terms.chamber.government.required)
   claim if is_possible_leaving(terms, []) {
@@ -48,6 +49,19 @@ pub fn explain_marked(terms: Terms) -> Text {
   if rounding.with_majorities(unmarked, unmarked.chamber.government.required, closest) is none {
     return explain_majorities(unmarked, closest)
   }
+
+  if are_possible_unpromised(terms, terms.chamber.government.required) {
+    return blame_sitting(terms)
+  }
+
+  unpromised = terms.without_promises()
+  proof promises_only_narrow(unpromised, terms, terms.chamber.government.required)
+  blame_sitting(unpromised)
+}
+
+fn blame_sitting(terms: Terms) -> Text {
+  proved require not is_possible_with(terms, terms.chamber.government.required)
+  claim result.starts_with(blames_sitting)
 
   listed = sitting.conflict(terms)
   var lines: List<Text> = ["Suppose that just these keep their places:"]
@@ -133,15 +147,22 @@ fn are_possible_unpromised(terms: Terms, committees: [Int]) -> Bool {
   claim result == is_possible_unpromised(terms, committees)
 
   unpromised = terms.without_promises()
+  proof promises_only_narrow(unpromised, terms, committees)
+  closest = rounding.new_table(unpromised) catch Obstacle(_) { return false }
+  rounding.with_majorities(unpromised, committees, closest) is not none
+}
+
+// Giving up the promises lets in just the tables that broke them, and alters no majority.
+proof fn promises_only_narrow(unpromised: Terms, terms: Terms, committees: [Int]) {
+  require is_unpromised(unpromised, terms)
+  claim is_possible_with(unpromised, committees) == is_possible_unpromised(terms, committees)
+
   prove every table: Table { is_fair(unpromised, table) == is_rounding(terms, table) }
   prove every table: Table {
     every c in committees {
       rules.controls(unpromised.chamber, table, c) == rules.controls(terms.chamber, table, c)
     }
   }
-
-  closest = rounding.new_table(unpromised) catch Obstacle(_) { return false }
-  rounding.with_majorities(unpromised, committees, closest) is not none
 }
 
 fn reason(terms: Terms, obstacle: Obstacle) -> Text {

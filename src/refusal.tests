@@ -311,7 +311,7 @@ fn expect_consequence(case: model.Case, totals: [Int], lines: [Text]) {
 }
 
 test "the sitting committees that are blamed conflict, with none to spare, for a true reason" {
-  set_time_limit(120s)
+  set_time_limit(240s)
   marks = each(Marks.all)
   var refusals = List<Text>(), several = 0, spared = 0, promises_spared = 0
   for seed in 0..12_000 {

@@ -97,19 +97,33 @@ pub fn marked_terms(case: Case) -> Terms {
 // Whether the sitting committees all have bare marks, or most have a record of their places.
 pub type Marks = bare | recorded
 
-// Any number of the committees are sitting. Most of these chambers have a government, and half have
-// no promises, since the old table knows nothing of those and so breaks many.
+// Any number of the committees are sitting. Most of these chambers have a government. With bare
+// marks, half have no promises, since the old table knows nothing of those and so breaks many.
 pub fn draw_sitting(marks: Marks, seed: Int) -> (Case, Terms) {
   var rng = random.new(u64(seed) + 1_000_000)
   var case = if rng.below(4) == 0 { model.random_case(seed) } else { model.governed_case(seed) }
-  if rng.below(2) == 0 { case.promises = [] }
+  if marks is :bare and rng.below(2) == 0 { case.promises = [] }
 
   rarity = 2 + rng.below(3)
   case.sitting = List.filled_by(case.sizes.size, c => c).filter(_ => rng.below(rarity) == 0)
-  for c in copy case.sitting {
-    if marks is :recorded and rng.below(4) > 0 { case.appointed[c] = case.random_row(c, edit rng) }
+  if marks is :recorded and not case.sitting.is_empty() {
+    case.appointed = draw_records(case, edit rng)
   }
 
   terms = marked_terms(case)
   (Case { ..case, old_table: terms.old_table }, terms)
+}
+
+// Half of the time, the records are from a table that could have been published before any promise
+// was made. Otherwise they're drawn one by one, and often conflict whatever is promised.
+fn draw_records(case: Case, edit rng: random.Rng) -> Map<Int, List<Int>> {
+  var table = List.filled_by(case.sizes.size, c => case.random_row(c, edit rng))
+  if rng.below(2) == 0 {
+    fair = Case { ..case, promises: [], sitting: [] }.fair_tables(
+      OldModule.calculate(case.strengths, case.sizes).totals
+    )
+    if rng.choice(case.having(fair, case.required)) is some(published) { table = published }
+  }
+
+  Map.of(case.sitting.filter(_ => rng.below(4) > 0), c => (c, table[c]))
 }
