@@ -67,6 +67,20 @@ test "names can't be repeated or blank" {
   expect read_lists(parties: two_parties.replace("Green", " ")) fails :malformed(_)
 }
 
+test "a pasted name matches the plain one" {
+  chamber = read_lists(
+    parties: two_parties.replace("Green", "\u{200e}Green"),
+    promises: `{"party": "Green", "committee": "Home\u00a0Affairs", "places": 1}`,
+  )
+  expect chamber.promised == [[0, 0], [0, 1]]
+}
+
+test "a name with nothing visible is blank" {
+  name = each("\u{200b}", "\u{200e} \u{ad}", "\u{a0}\u{feff}\u{a0}", "\u{3164}", "\u{202e}")
+  expect read_lists(parties: two_parties.replace("Green", name)) fails :malformed(_)
+  expect read_lists(committees: two_committees.replace("Finance", name)) fails :malformed(_)
+}
+
 test "numbers have to be whole and in range" {
   bad = each("-1", "2.5", "1000000000001", "99999999999999999999", `"5"`)
   expect read_lists(parties: two_parties.replace("5", bad)) fails :malformed(_)

@@ -1151,6 +1151,16 @@ test "a broken promise isn't blamed on a sitting committee that isn't rounded ei
   })
 }
 
+test "a name that's repeated with a zero-width space is refused with 2" with scenarios {
+  file =
+    listing([54, 35, 13, 8], [8, 12, 7, 6]).replace("C2", "Health").replace("C4", "Health\u{200b}")
+  with_input(file, () => {
+    run = run_command("in.json")
+    expect run.exit_code == 2 and run.stdout == ""
+    expect run.stderr.contains("Health") and run.stderr.ends_with(" is listed twice\n")
+  })
+}
+
 // Stands in for a Python module that raises an exception, or else returns nothing useful.
 type BrokenModule { raises: Bool }
 
