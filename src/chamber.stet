@@ -196,6 +196,19 @@ spec fn is_for(promise: Promise, listing: Listing, c: Int, p: Int) -> Bool {
 
 spec fn is_same_name(a: Text, b: Text) -> Bool { unicode.name_key(a) == unicode.name_key(b) }
 
+// Adding an invisible character anywhere in a name never changes what it matches.
+pub proof fn invisible_characters_are_ignored(
+  name: Text,
+  pasted: Text,
+  at: Int,
+  added: Char,
+  other: Text,
+) {
+  require unicode.is_default_ignorable(added), 0 <= at <= name.char_list().size
+  require pasted.char_list() == name.char_list()[..at] + [added] + name.char_list()[at..]
+  claim is_same_name(pasted, other) == is_same_name(name, other)
+}
+
 pub fn Chamber.read(text: [u8]) -> Chamber {
   claim if succeeds { is_read_from(result, text) }
 

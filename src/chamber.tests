@@ -75,6 +75,66 @@ test "a pasted name matches the plain one" {
   expect chamber.promised == [[0, 0], [0, 1]]
 }
 
+fn invisible_characters() -> List<Char> {
+  var found = List<Char>()
+  for code in 0..0x110000 {
+    if Char.of(u32(code)) is some(c) and unicode.is_default_ignorable(c) { found.push(c) }
+  }
+
+  found
+}
+
+// The name, with invisible characters anywhere in it and some of its spaces made no-break ones.
+fn pasted(name: Str, invisible: [Char], edit rng: random.Rng) -> Text {
+  var chars =
+    name.char_list().map(c => if c == ' ' and rng.below(2) == 0 { Char('\u{a0}') } else { c })
+  for _ in 0..rng.below(4) {
+    // Most of them are unassigned, and those that get pasted are among the first.
+    choices = if rng.below(2) == 0 { 64 } else { invisible.size }
+    chars.insert(rng.below(chars.size + 1), invisible[rng.below(choices)])
+  }
+
+  Text.from_chars(chars)
+}
+
+// Every use of a name is between angle brackets. The names vary in case, spaces and accents.
+const every_use_of_a_name = """
+  \{"parties": [\{"name": "<Red>", "strength": 5}, \{"name": "<Verts Unis>", "strength": 2}],
+   "committees": [\{"name": "< Sant\u{e9} >", "size": 3},
+                  \{"name": "<Home Affairs>", "size": 4, "sitting": true,
+                   "appointed": \{"<verts unis>": 1, "< RED>": 3}}],
+   "promises": [\{"party": "<Verts Unis >", "committee": "<Sante\u{301}>", "places": 1}],
+   "government": \{"parties": ["<red>", "<VERTS UNIS>"], "required": ["<home affairs>"],
+                  "wanted": ["<SANT\u{c9}>"]}}
+  """
+
+fn read_pasted(file: Str, invisible: [Char], edit rng: random.Rng) -> Chamber {
+  var text = ""
+  for at, part in file.replace(">", "<").split('<').list() {
+    text.add(if at % 2 == 0 { "{part}" } else { pasted(part, invisible, edit rng) })
+  }
+
+  Chamber.read(text)
+}
+
+test "invisible characters never change what a name matches, wherever it's used" {
+  invisible = invisible_characters()
+  var rng = random.new(1)
+  for _ in 0..1000 {
+    chamber = read_pasted(every_use_of_a_name, invisible, edit rng)
+    expect chamber.promised == [[0, 1], [0, 0]] and chamber.committees[1].appointed == [3, 1]
+    expect chamber.government == Government { parties: [0, 1], required: [1], wanted: [0] }
+
+    // A name that's repeated, blank or different stays so.
+    changed = every_use_of_a_name.replace("<Red>", "<Verts Unis>")
+    expect read_pasted(changed, invisible, edit rng) fails :listed_twice(_)
+    blank = every_use_of_a_name.replace("<Red>", "< >")
+    expect read_pasted(blank, invisible, edit rng) fails :malformed(_)
+    joined = every_use_of_a_name.replace("<verts unis>", "<vertsunis>")
+    expect read_pasted(joined, invisible, edit rng) fails :unknown_in_record(_, _)
+  }
+}
+
 test "a name with nothing visible is blank" {
   name = each("\u{200b}", "\u{200e} \u{ad}", "\u{a0}\u{feff}\u{a0}", "\u{3164}", "\u{202e}")
   expect read_lists(parties: two_parties.replace("Green", name)) fails :malformed(_)
