@@ -39,6 +39,8 @@ None.
     to spare with no promises made.
 15. Marking a committee that the new table would have left alone anyway, or recording the places
     that the new table gives it, never changes the new table's distance.
+16. Adding invisible characters (Unicode's default-ignorable ones) to a name never changes what it
+    matches.
 
 ## Other rules
 - The old module's totals stand, on trust. It shares out all the places by largest remainder, and a
@@ -70,6 +72,6 @@ None.
 - Shares and distances are exact, and are rounded to three decimal places only when they're printed.
 - Strengths and sizes are whole numbers, and may be 0, though some party has to have strength. To
   keep the arithmetic exact, the strengths may add up to 10^12 at most, and the places to 10^6.
-- Names are matched without regard to case or outer spaces. A repeated name, a second promise for
-  the same party and committee, and an unknown field are all refused. Names that differ in an inner
-  space, an invisible character or the Turkish İ and i count as different, even if they look alike.
+- A repeated name, a second promise for the same party and committee, and an unknown field are all
+  refused. Names that differ in the Turkish İ and i, or in the number or kind of their inner spaces
+  (apart from U+00A0), count as different, even if they look alike.

@@ -21,6 +21,10 @@ left out.
       "promises": [{"party": "Island", "committee": "Fisheries", "places": 1}]
     }
 
+Names are matched without regard to case, outer spaces or invisible characters, such as direction
+marks and zero-width spaces, and a no-break space counts as a space. A name with nothing visible is
+refused as blank.
+
 It prints the exact shares, the old table, the new table and the exchanges between them, as in
 [examples/assembly.txt](examples/assembly.txt). A table's *distance* is the sum, in places, of how
 far each entry is from its exact share. An *exchange* is a ring of moves that leaves every total as
@@ -152,6 +156,7 @@ table. It exits with 4 for the first, and panics with 101 for the others.
 *The file and the exit code*
 - The command works from just the parties, committees, sitting marks, records, promises and
   government in the file, and from the figures that Python returned for them.
+- Adding an invisible character anywhere in a name never changes which names it matches.
 - Once the file and those figures are accepted, it refuses just when no table is both fair and has
   every required majority. It then exits with 1 and prints no report. Nothing else exits with 1.
 - Otherwise it prints one report, on the table that was checked. It exits with 0, or with 3 if the
@@ -209,7 +214,7 @@ words are exactly those for the file with no promises, if that would be refused.
 - That recording a committee's places in the new table doesn't change that table's distance.
 - That the exchanges are always found, can be made in order, and move no place twice.
 - That a good file and good figures are accepted, which files are refused and in what words, and
-  which spellings count as the same name.
+  which other spellings count as the same name.
 - The lining up of columns, and the notes that explain `*` and `!`. The command's exit code and every
   word of its report are compared with the model on 500 chambers. So are the new table and the
   government's section on 500 more, and the whole report on 500 with random sitting marks, both

@@ -10,7 +10,7 @@ const max_places = 1_000_000
 pub type Strength = Int where 0 <= it <= max_strength
 pub type Places = Int where 0 <= it <= max_places
 
-type Name = Text where not unicode.trim(it).is_empty(), "can't be blank"
+type Name = Text where not key_of(it).is_empty(), "can't be blank"
 
 pub data Party { name: Name, strength: Strength }
 
@@ -194,7 +194,14 @@ spec fn is_for(promise: Promise, listing: Listing, c: Int, p: Int) -> Bool {
     and is_same_name(promise.party, listing.parties[p].name)
 }
 
-spec fn is_same_name(a: Text, b: Text) -> Bool { unicode.name_key(a) == unicode.name_key(b) }
+// Names match if they have the same key. The invisible characters go first, since they could hide
+// an outer space, or part a letter from its accent.
+fn key_of(name: Str) -> Text {
+  visible = name.char_list().filter(c => not unicode.is_default_ignorable(c))
+  unicode.name_key(Text.from_chars(visible).replace("\u{a0}", " "))
+}
+
+spec fn is_same_name(a: Text, b: Text) -> Bool { key_of(a) == key_of(b) }
 
 // Adding an invisible character anywhere in a name never changes what it matches.
 pub proof fn invisible_characters_are_ignored(
@@ -271,10 +278,15 @@ fn promised_places(listing: Listing) -> Table {
       }
     }
 
-    party =
-      parties.get(unicode.name_key(promise.party)) else fail Mistake.unknown_party(promise.party)
-    committee = committees.get(unicode.name_key(promise.committee))
+    party = parties.get(key_of(promise.party)) else fail Mistake.unknown_party(promise.party)
+    committee = committees.get(key_of(promise.committee))
       else fail Mistake.unknown_committee(promise.committee)
+
+    prove every c in 0..listing.committees.size {
+      every p in 0..listing.parties.size {
+        is_for(promise, listing, c, p) == (c == committee and p == party)
+      }
+    }
 
     // Two promises might be the same place or two places, so the office has to say which.
     if not seen.add((committee, party)) {
@@ -331,8 +343,8 @@ fn appointed_places(
       }
     }
 
-    party = known.get(unicode.name_key(entry.key))
-      else fail Mistake.unknown_in_record(committee.name, entry.key)
+    party =
+      known.get(key_of(entry.key)) else fail Mistake.unknown_in_record(committee.name, entry.key)
     if not seen.add(party) { fail Mistake.twice_in_record(committee.name, entry.key) }
     row[party] = entry.value
   }
@@ -365,7 +377,7 @@ fn positions_of(kind: Kind, names: [Text], listed: [Name]) -> List<Int> {
   known = positions_by_name(listed)
   var positions = List<Int>()
   for name in names {
-    position = known.get(unicode.name_key(name)) else fail Mistake.unknown_in_government(kind, name)
+    position = known.get(key_of(name)) else fail Mistake.unknown_in_government(kind, name)
     if positions.has(position) { fail Mistake.twice_in_government(kind, name) }
     positions.push(position)
   }
@@ -375,18 +387,18 @@ fn positions_of(kind: Kind, names: [Text], listed: [Name]) -> List<Int> {
 
 fn positions_by_name(names: [Name]) -> Map<Text, Int> {
   claim if succeeds {
-    every position, name in names { result.get(unicode.name_key(name)) == position }
+    every position, name in names { result.get(key_of(name)) == position }
   }
 
   claim if succeeds {
     every key, position in result {
-      0 <= position < names.size and unicode.name_key(names[position]) == key
+      0 <= position < names.size and key_of(names[position]) == key
     }
   }
 
   var positions = Map<Text, Int>()
   for position, name in names {
-    key = unicode.name_key(name)
+    key = key_of(name)
     if positions.has(key) { fail Mistake.listed_twice(name) }
     positions[key] = position
   }
