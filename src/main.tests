@@ -1161,6 +1161,21 @@ test "a name that's repeated with a zero-width space is refused with 2" with sce
   })
 }
 
+test "every kind of refusal leaves out direction marks, as the tables do" with scenarios {
+  case = each(
+    Case { strengths: [3, 3, 2, 2, 2], sizes: [4, 6], promises: [] },
+    Case { strengths: [2, 1], sizes: [4], promises: [(0, 1, 3)] },
+    Case { strengths: [9, 1], sizes: [8], promises: [], government: [1], required: [0] },
+    Case { strengths: [2, 1], sizes: [4, 4], promises: [(0, 1, 2)], sitting: [0] },
+  )
+  with_input(marked_listing(case), () => {
+    plain = run_command("in.json")
+    file = marked_listing(case).replace(`"B"`, `"\u200eB"`).replace(`"C1"`, `"C\u061c1\u200f"`)
+    scenarios.write_file("in.json", file)
+    expect plain.exit_code == 1 and run_command("in.json") == plain
+  })
+}
+
 // Stands in for a Python module that raises an exception, or else returns nothing useful.
 type BrokenModule { raises: Bool }
 
