@@ -57,7 +57,9 @@ None.
   not of `required`. If several lists would do, it gives one of them, which may not be the shortest.
 - A government of no parties is refused, and so is a name in it that's unknown or repeated, even
   across `required` and `wanted`. `government` and its two lists may be left out, but can't be null.
-- The report is plain text, with no direction marks, and no mark on a share that only looks whole.
+- The report is plain text, with no mark on a share that only looks whole. It leaves out direction
+  marks (U+200E, U+200F and U+061C), and so does a refusal with exit code 1. Both show a control
+  character, or a direction override, embedding or isolate, as �.
 - Of equally close tables, the one that moves the fewest places from the old table is chosen. Any
   tie that's left depends on the order of the file, so the same file always gives the same table.
 - Promises, rounding, majorities and sitting committees come before distance, so the new table can

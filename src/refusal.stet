@@ -1,5 +1,5 @@
 // Tells the whip's office why there's no new table.
-import printf
+import unicode
 import ./chamber { Table }
 import ./majorities
 import ./obstacle { Obstacle, fewest_held, group_total, places_owed }
@@ -93,7 +93,7 @@ pub fn explain(terms: Terms, obstacle: Obstacle) -> Text {
   prove every table: Table { is_fair(unpromised, table) == is_rounding(terms, table) }
 
   _ = rounding.new_table(unpromised) catch deeper {
-    return "{blames_totals}\n" + printf.replace_control_chars(reason(unpromised, deeper))
+    return "{blames_totals}\n" + printable([reason(unpromised, deeper)])
   }
 
   "{blames_promises}\n" + printable(obstacle_lines(terms, obstacle))
@@ -139,8 +139,10 @@ fn conflict_lines(terms: Terms, closest: Table) -> List<Text> {
   lines
 }
 
+// As a table of one column, the lines have their names shown as they are in the report.
 fn printable(lines: [Text]) -> Text {
-  lines.map(line => printf.replace_control_chars(line)).join("\n")
+  rows: List<List<Text>> = lines.map(line => [line])
+  unicode.format_table(rows, []).trim_suffix("\n")
 }
 
 fn are_possible_unpromised(terms: Terms, committees: [Int]) -> Bool {
