@@ -171,6 +171,13 @@ test "a long list of parties is named with commas" {
   expect names(terms, p => p % 2 == 0) == "A, C and E together"
 }
 
+test "a party with a comma or a quote is quoted, but only among others" {
+  text = listing([1, 1, 1], [3]).replace(`"A"`, `"Left, Green"`).replace(`"C"`, `"The \"Isles\""`)
+  terms = Terms.ask_old_module(Chamber.read(text))
+  expect names(terms, _ => true) == `"Left, Green", B and "The ""Isles""" together`
+  expect names(terms, p => p == 0) == "Left, Green"
+}
+
 test "the totals are blamed just when giving up every promise wouldn't help" {
   (source, seeds, least_totals, least_promises) =
     each((Source.unlucky, 240, 240, 0), (Source.careless_module, 2000, 400, 150))
