@@ -1,8 +1,9 @@
+import json
 import ./chamber { Chamber }
 import ./model
 import ./samples {
-  Marks, Source, draw, draw_sitting, governed_listing, governed_terms, listing, marked_listing,
-  marked_terms, party_name, terms_of,
+  Marks, Source, awkward_names, draw, draw_sitting, governed_listing, governed_terms, listing,
+  marked_listing, marked_terms, party_name, read_names, terms_of,
 }
 
 // Returns no lines if there's a new table.
@@ -176,6 +177,15 @@ test "a party with a comma or a quote is quoted, but only among others" {
   terms = Terms.ask_old_module(Chamber.read(text))
   expect names(terms, _ => true) == `"Left, Green", B and "The ""Isles""" together`
   expect names(terms, p => p == 0) == "Left, Green"
+}
+
+test "the parties that are named together can be read back" (seed: u64) {
+  written = awkward_names(seed)
+  var text = listing(List.filled(written.size, 1), [3])
+  for p, name in written { text = text.replace("\"{party_name(p)}\"", json.quote(name)) }
+
+  list = names(Terms.ask_old_module(Chamber.read(text)), _ => true)
+  expect read_names(list.trim_suffix(" together").replace(" and ", ", ")) == written
 }
 
 test "the totals are blamed just when giving up every promise wouldn't help" {

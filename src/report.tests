@@ -1,5 +1,8 @@
+import json
 import ./model { Case }
-import ./samples { governed_listing, governed_terms, listing, marked_listing, terms_of }
+import ./samples {
+  awkward_names, governed_listing, governed_terms, listing, marked_listing, read_names, terms_of,
+}
 
 test "the shares are shown to three decimal places" {
   expect shares_section(terms_of([2, 1], [3, 4])) == """
@@ -80,6 +83,16 @@ test "a sitting committee's name is spelled as in the tables" {
   expect lines.count(line => line.starts_with("{shown}  ")) == 3
   expect lines[lines.size - 4].starts_with("Distance")
   expect lines[lines.size - 3] == "Already sitting: C1, {shown}"
+}
+
+test "the sitting committees can be read back from their line" (seed: u64) {
+  written = awkward_names(seed)
+  sitting = List.filled_by(written.size, c => c)
+  var text = marked_listing(Case { strengths: [1], sizes: sitting, promises: [], sitting })
+  for c, name in written { text = text.replace("\"C{c + 1}\"", json.quote(name)) }
+
+  line = sitting_line(Chamber.read(text))
+  expect read_names(line.trim_prefix("Already sitting: ").trim_suffix("\n")) == written
 }
 
 test "a chamber with no committees has a report" {

@@ -127,3 +127,41 @@ fn draw_records(case: Case, edit rng: random.Rng) -> Map<Int, List<Int>> {
 
   Map.of(case.sitting.filter(_ => rng.below(4) > 0), c => (c, table[c]))
 }
+
+// Names that are full of commas, quotes and spaces. Each has its own digit, somewhere.
+pub fn awkward_names(seed: u64) -> List<Text> {
+  var rng = random.new(seed), names = List<Text>()
+  pieces: List<Text> = [",", ", ", "\"", " ", "\u{e9}"]
+  for at in 0..2 + rng.below(4) {
+    var parts = List<Text>()
+    for _ in 0..rng.below(4) { parts.push(pieces[rng.below(pieces.size)]) }
+    parts.insert(rng.below(parts.size + 1), "{at}")
+    names.push(parts.join(""))
+  }
+
+  names
+}
+
+// Reads a list of names as the office would. A comma and a space end a name, unless they're inside
+// quotes, where two quotes stand for one.
+pub fn read_names(list: Str) -> List<Text> {
+  var names: List<Text> = [""], is_quoted = false, at = 0
+  chars = list.char_list()
+  while chars.get(at) is some(c) {
+    at += 1
+    if c == ',' and not is_quoted {
+      expect chars.get(at) == Char(' ')
+      at += 1
+      names.push("")
+    } else if c != '"' {
+      names[names.size - 1].push_char(c)
+    } else if is_quoted and chars.get(at) == c {
+      at += 1
+      names[names.size - 1].push_char(c)
+    } else {
+      is_quoted = not is_quoted
+    }
+  }
+
+  names
+}
