@@ -96,7 +96,10 @@ Only the tables that leave the sitting committees alone count when a wanted majo
 called `impossible`, and in what the majorities add to the distance. A line under the new table's
 distances names them:
 
-    Already sitting: Finance, Justice
+    Already sitting: Finance, "Health, Welfare"
+
+There, and where a refusal names several parties together, a name with a comma or a double quote is
+put in double quotes, and any quote inside it is doubled.
 
 A mark or a record lifts no other rule. So there's no table if a sitting committee's places aren't
 rounded shares, break a promise, lack a required majority, or leave the others no way to keep the
@@ -181,7 +184,7 @@ table. It exits with 4 for the first, and panics with 101 for the others.
 - The government's section is there just when the file has a government. Its figures and words are
   right, including `impossible`, `outranked` and the added distance.
 - The "Already sitting" line is there just when a committee is marked. It comes after the new table,
-  and names just the marked committees, in order.
+  and names just the marked committees, in order, with quotes where they're needed.
 
 These proofs cover the text of each cell. Laying the cells out, which also replaces control
 characters in names, is only tested.

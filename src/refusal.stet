@@ -1,6 +1,6 @@
 // Tells the whip's office why there's no new table.
 import unicode
-import ./chamber { Table }
+import ./chamber { Table, as_list_item }
 import ./majorities
 import ./obstacle { Obstacle, fewest_held, group_total, places_owed }
 import ./rounding
@@ -215,5 +215,6 @@ fn names(terms: Terms, is_named: fn(Int) -> Bool) -> Text {
   }
 
   last = named.pop() else panic("each side of an obstacle has a party")
-  if named.is_empty() { last } else { "{named.join(", ")} and {last} together" }
+  if named.is_empty() { return last }
+  "{named.map(name => as_list_item(name)).join(", ")} and {as_list_item(last)} together"
 }

@@ -1,6 +1,6 @@
 // Lays out the tables for the whip's office to read.
 import unicode
-import ./chamber { Chamber, Table }
+import ./chamber { Chamber, Table, as_list_item }
 import ./exchanges { Exchange, is_needed, lead_to }
 import ./majorities
 import ./report_rules {
@@ -55,7 +55,8 @@ fn sitting_line(chamber: Chamber) -> Text {
     result == ""
   }
 
-  names = chamber.committees.filter(committee => committee.sitting).map(committee => committee.name)
+  sitting = chamber.committees.filter(committee => committee.sitting)
+  names = sitting.map(committee => as_list_item(committee.name))
   if names.is_empty() { return "" }
 
   // As a table of one cell, the line has its control characters treated as they are in the others.

@@ -82,7 +82,8 @@ test "a sitting committee's name is spelled as in the tables" {
   lines = comparison(terms, terms.old_table, terms.old_table).lines()
   expect lines.count(line => line.starts_with("{shown}  ")) == 3
   expect lines[lines.size - 4].starts_with("Distance")
-  expect lines[lines.size - 3] == "Already sitting: C1, {shown}"
+  item = if shown.has(',') { "\"{shown}\"" } else { "{shown}" }
+  expect lines[lines.size - 3] == "Already sitting: C1, {item}"
 }
 
 test "the sitting committees can be read back from their line" (seed: u64) {

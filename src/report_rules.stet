@@ -33,8 +33,18 @@ pub spec fn shows_table(rows: [List<Text>], terms: Terms, title: Str, table: Tab
 // There's one cell, which names the sitting committees in the file's order.
 pub spec fn shows_sitting(rows: [List<Text>], chamber: Chamber) -> Bool {
   sitting = chamber.committees.filter(committee => committee.sitting)
-  names = sitting.map(committee => committee.name.bytes).join(", ".bytes)
+  names = sitting.map(committee => as_quoted(committee.name.bytes)).join(", ".bytes)
   rows.size == 1 and rows[0].size == 1 and rows[0][0].bytes == "Already sitting: ".bytes + names
+}
+
+// A name with a comma or a quote is put in quotes, and each quote inside it is doubled.
+spec fn as_quoted(name: [u8]) -> [u8] {
+  quote = "\"".bytes
+  if name.has(',') or name.has('"') {
+    quote + name.replace(quote, "\"\"".bytes) + quote
+  } else {
+    name
+  }
 }
 
 // A row has a label, a cell for each party, and a last cell for all of them.
