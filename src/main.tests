@@ -1220,6 +1220,22 @@ test "pasted names match, and sitting committees with commas or quotes are quote
     """)
 }
 
+test "a refusal's figures have no commas" with scenarios {
+  with_input(listing([961, 39], [99987, 99987], [(0, 0, 96088), (1, 0, 96088)]), () => {
+    expect run_command("in.json") == CommandResult {
+      exit_code: 1,
+      stderr: """
+        fair-shares: no new table: the promised places can't all be kept
+        A would hold at least 192176 places, against 192175 agreed.
+        It follows from these promises:
+          96088 places for A on C1
+          96088 places for A on C2
+
+        """,
+    }
+  })
+}
+
 // Stands in for a Python module that raises an exception, or else returns nothing useful.
 type BrokenModule { raises: Bool }
 

@@ -214,7 +214,7 @@ fn majority_lines(terms: Terms) -> List<Text> {
 }
 
 test "a single majority is refused in the same form, and its name can't add a line" {
-  (size, figures) = each((0, "1 of 0"), (1, "1 of 1"), (8, "5 of 8"))
+  (size, figures) = each((0, "1 of 0 places"), (1, "1 of 1 place"), (8, "5 of 8 places"))
   case = model.Case {
     strengths: [9, 1],
     sizes: [size],
@@ -227,7 +227,7 @@ test "a single majority is refused in the same form, and its name can't add a li
   expect majority_lines(Terms.ask_old_module(Chamber.read(text))) == [
     "no new table: the required majorities can't all be kept",
     "These can't be had together:",
-    "  {figures} places on Home\u{fffd}Affairs",
+    "  {figures} on Home\u{fffd}Affairs",
   ]
 }
 
