@@ -249,7 +249,7 @@ test "the majorities that are blamed conflict, with none to spare" {
 
     var expected: List<Text> = [blames_majorities, "These can't be had together:"]
     for c in listed {
-      expected.push("  {case.needed(c)} of {case.sizes[c]} places on C{c + 1}")
+      expected.push("  {case.needed(c)} of {in_words(case.sizes[c])} on C{c + 1}")
     }
 
     unpromised = model.Case { ..case, promises: [] }.fair_tables(terms.totals)
@@ -317,7 +317,7 @@ fn expect_consequence(case: model.Case, totals: [Int], lines: [Text]) {
   ]
   for c in required {
     expect not case.having(fair, required.filter(other => other != c)).is_empty()
-    expected.push("  {case.needed(c)} of {case.sizes[c]} places on C{c + 1}")
+    expected.push("  {case.needed(c)} of {in_words(case.sizes[c])} on C{c + 1}")
   }
 
   if has_table(model.Case { ..case, required, promises: [] }, totals) {
@@ -365,5 +365,57 @@ test "the sitting committees that are blamed conflict, with none to spare, for a
   expect several >= 10 and spared >= 50 and promises_spared >= 20
   for words in ["which isn't", "is fewer", "at least", "at most", "Then", "without the promises"] {
     expect refusals.count(text => text.contains(words)) >= 5
+  }
+}
+
+// The same remainders, with every share a thousand times its party's strength larger.
+fn enlarged(case: model.Case) -> model.Case {
+  more = case.strengths.map(strength => 1000 * strength)
+  var larger = model.Case {
+    ..case,
+    sizes: case.sizes.map(size => size + more.sum()),
+    promises: case.promises.map(((c, p, places)) => (c, p, places + more[p])),
+  }
+
+  for _, edit row in larger.appointed {
+    for p, edit places in row { places += more[p] }
+  }
+
+  larger
+}
+
+fn is_published(terms: Terms) -> Bool {
+  closest = rounding.new_table(terms) catch Obstacle(_) { return false }
+  majorities.best_table(terms, closest) is not none
+}
+
+const punctuation = ascii_set(",.")
+
+test "every figure in a refusal is plain digits, and only 1 is singular, at any size" {
+  var large_lines = List<Text>()
+  for seed in 0..1500 {
+    (small, _) = draw_sitting(:recorded, seed)
+    for case in [small, enlarged(small)] {
+      terms = marked_terms(case)
+      if is_published(terms) { continue }
+      for line in explain_marked(terms).lines() {
+        words = line.words().map(word => word.trim_chars(punctuation))
+        for at, word in words {
+          if not word[0].is_digit() { continue }
+          expect word.parse_digits(10) is not none
+          if words.get(at + 1) is some(noun) and noun.starts_with("place") {
+            expect (noun == "place") == (word == "1")
+          }
+
+          if word.size > 3 { large_lines.push(line) }
+        }
+      }
+    }
+  }
+
+  for words in [
+    "is only", "come to", "at least", "at most", "which isn't", "is fewer", "places for", "1 of ",
+  ] {
+    expect large_lines.any(line => line.contains(words))
   }
 }
