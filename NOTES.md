@@ -69,6 +69,7 @@ None.
 - The old module knows nothing of promises or records. Its table is printed as it is, with faults
   marked.
 - The exchanges move as few places as possible, but aren't always the fewest exchanges.
+- A refusal writes figures without commas, as the tables do, and says "1 place" but "0 places".
 - A refusal gives one obstacle, though there may be more. The promises that it names can't all be
   kept, but a shorter list may be impossible too.
 - Shares and distances are exact, and are rounded to three decimal places only when they're printed.

@@ -104,7 +104,7 @@ fn obstacle_lines(terms: Terms, obstacle: Obstacle) -> List<Text> {
   var lines: List<Text> = [reason(terms, obstacle)]
   if not promises.is_empty() { lines.push("It follows from these promises:") }
   for (c, p) in promises {
-    places = terms.chamber.promised[c][p].with_noun("place")
+    places = as_count(terms.chamber.promised[c][p])
     lines.push(
       "  {places} for {terms.chamber.parties[p].name} on {terms.chamber.committees[c].name}"
     )
@@ -129,7 +129,7 @@ fn conflict_lines(terms: Terms, closest: Table) -> List<Text> {
   for c in listed {
     committee = terms.chamber.committees[c]
     needed = smallest_majority(terms.chamber, c)
-    lines.push("  {needed} of {committee.size} places on {committee.name}")
+    lines.push("  {needed} of {as_count(committee.size)} on {committee.name}")
   }
 
   if are_possible_unpromised(terms, listed) {
@@ -137,6 +137,11 @@ fn conflict_lines(terms: Terms, closest: Table) -> List<Text> {
   }
 
   lines
+}
+
+// Unlike `with_noun`, this writes no commas, so that figures look as they do in the tables.
+fn as_count(places: Int) -> Text {
+  if places == 1 { "1 place" } else { "{places} places" }
 }
 
 // As a table of one column, the lines have their names shown as they are in the report.
@@ -171,12 +176,12 @@ fn reason(terms: Terms, obstacle: Obstacle) -> Text {
   match obstacle {
     :promise_too_large(c, p) => {
       party = terms.chamber.parties[p].name
-      most = terms.rounded_up(c, p).with_noun("place")
+      most = as_count(terms.rounded_up(c, p))
       "{party}'s share of {terms.chamber.committees[c].name}, rounded up, is only {most}."
     }
     :committee_too_small(c) => {
       committee = terms.chamber.committees[c]
-      "{committee.name} has {committee.size.with_noun("place")}, but its promises and its other "
+      "{committee.name} has {as_count(committee.size)}, but its promises and its other "
         + "shares, rounded down, come to {places_owed(terms, c)}."
     }
     :group_over_total(is_member) => group_reason(terms, is_member)
@@ -187,7 +192,7 @@ fn reason(terms: Terms, obstacle: Obstacle) -> Text {
 }
 
 fn kept_entry(terms: Terms, c: Int, p: Int) -> Text {
-  places = terms.kept(c)[p].with_noun("place")
+  places = as_count(terms.kept(c)[p])
   "{terms.chamber.parties[p].name} has {places} on {terms.chamber.committees[c].name}"
 }
 
@@ -198,12 +203,12 @@ fn group_reason(terms: Terms, is_member: [Bool]) -> Text {
   total = group_total(terms, is_member)
   if 2 * is_member.count(is_in => is_in) <= is_member.size {
     group = names(terms, p => is_member[p])
-    return "{group} would hold at least {held.with_noun("place")}, against {total} agreed."
+    return "{group} would hold at least {as_count(held)}, against {total} agreed."
   }
 
   all_places = terms.totals.sum()
   others = names(terms, p => not is_member[p])
-  most = (all_places - held).with_noun("place")
+  most = as_count(all_places - held)
   "{others} could hold at most {most}, against {all_places - total} agreed."
 }
 
