@@ -90,7 +90,7 @@ pub fn explain(terms: Terms, obstacle: Obstacle) -> Text {
   }
 
   unpromised = terms.without_promises()
-  prove every table: Table { is_fair(unpromised, table) == is_rounding(terms, table) }
+  proof promises_only_narrow(unpromised, terms, [])
 
   _ = rounding.new_table(unpromised) catch deeper {
     return "{blames_totals}\n" + printable([reason(unpromised, deeper)])
@@ -162,9 +162,13 @@ fn are_possible_unpromised(terms: Terms, committees: [Int]) -> Bool {
 // Giving up the promises lets in just the tables that broke them, and alters no majority.
 proof fn promises_only_narrow(unpromised: Terms, terms: Terms, committees: [Int]) {
   require is_unpromised(unpromised, terms)
+  claim every table: Table { is_fair(unpromised, table) == is_rounding(terms, table) }
   claim is_possible_with(unpromised, committees) == is_possible_unpromised(terms, committees)
 
-  prove every table: Table { is_fair(unpromised, table) == is_rounding(terms, table) }
+  prove every table: Table { is_fair(unpromised, table) == is_rounding(terms, table) } by {
+    prove every c in 0..terms.chamber.committees.size { unpromised.kept(c) == terms.kept(c) }
+  }
+
   prove every table: Table {
     every c in committees {
       rules.controls(unpromised.chamber, table, c) == rules.controls(terms.chamber, table, c)
