@@ -165,10 +165,6 @@ proof fn promises_only_narrow(unpromised: Terms, terms: Terms, committees: [Int]
   claim every table: Table { is_fair(unpromised, table) == is_rounding(terms, table) }
   claim is_possible_with(unpromised, committees) == is_possible_unpromised(terms, committees)
 
-  prove every table: Table { is_fair(unpromised, table) == is_rounding(terms, table) } by {
-    prove every c in 0..terms.chamber.committees.size { unpromised.kept(c) == terms.kept(c) }
-  }
-
   prove every table: Table {
     every c in committees {
       rules.controls(unpromised.chamber, table, c) == rules.controls(terms.chamber, table, c)
