@@ -28,15 +28,15 @@ None.
     that it lists can't all be had, but could be if any one were left out. It says that they could
     be had without the promises just when that's so.
 13. In a published table, a committee with a record has exactly those places, whatever else is
-    edited in the file. One with a bare mark has its places in the old table. An exchange touches
-    either just where that differs from the old table. Neither is ever left alone by breaking rules
-    1 to 4 or 10, even if it was appointed with a `*`.
+    edited in the file. One with a bare mark has its places in the old table. So an exchange touches
+    a sitting committee just where its record differs from the old table. It's never left alone by
+    breaking rules 1 to 4 or 10, even if it was appointed with a `*`.
 14. A refusal blames the sitting committees just when there would be a table if none were sitting.
     Those that it lists can't all be left alone, but could be if any one were left out, and the rest
     of the refusal takes just those as sitting. Any other refusal is the same as if none were.
     When they're blamed, a promise is named only if there would be a table with no promises.
-    Otherwise the refusal is exactly the one that the file would get with none, so its list has none
-    to spare with no promises made.
+    If there wouldn't, the refusal is exactly the one that the file would get without them, so its
+    list has none to spare with no promises made.
 15. Marking a committee that the new table would have left alone anyway, or recording the places
     that the new table gives it, never changes the new table's distance.
 16. Adding invisible characters (Unicode's default-ignorable ones) to a name never changes what it

@@ -144,7 +144,8 @@ with its places in the old table if it has none.
 Two things are taken on trust:
 - **The agreed totals.** They come from Python, and nothing checks that a party's total is near its
   share of all the places.
-- **That the old table shows who was appointed to a committee with a bare mark.** A record avoids this.
+- **That the old table shows who was appointed to a committee with a bare mark.** A committee with
+  a record doesn't depend on that.
 
 **Checked on every run.** These checks are proved to be enough. If one fails, the command prints no
 table. It exits with 4 for the first, and panics with 101 for the others.
@@ -217,7 +218,7 @@ words are exactly those for the file with no promises, if that would be refused.
 - That recording a committee's places in the new table doesn't change that table's distance.
 - That the exchanges are always found, can be made in order, and move no place twice.
 - That a good file and good figures are accepted, which files are refused and in what words, and
-  which other spellings count as the same name.
+  which other spellings count as the same name or as a blank one.
 - The lining up of columns, and the notes that explain `*` and `!`. The command's exit code and every
   word of its report are compared with the model on 500 chambers. So are the new table and the
   government's section on 500 more, and the whole report on 500 with random sitting marks, both
