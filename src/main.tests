@@ -13,6 +13,33 @@ fn with_input(text: Str, scene: fn()) {
   scenarios.run(main, autostart: false, files: [("in.json", text)], scene)
 }
 
+// Each folder in cases/ has one kind of rule. To add a case, save a chamber there as NAME.json, and
+// all that the command prints for it as NAME.exit0.txt, NAME.exit1.txt or NAME.exit2.txt.
+const case_files: [(Str, Str)] = embed "cases/"
+
+fn case_file(path: Str) -> Str? { case_files.first_where(file => file.0 == path)?.1 }
+
+test "each saved case has its exit code, and prints just its text" with scenarios {
+  path = each(case_files.map(file => file.0).filter(other => not other.ends_with(".json")))
+  (name, some(code)) = path.trim_suffix(".txt").cut_text(".exit") else panic("{path} has no code")
+  exit_code = code.to_int() else panic("{path} has no code")
+  chamber = case_file("{name}.json") else panic("{path} has no chamber")
+  text = case_file(path) else panic("{path} is listed")
+  with_input(chamber, () => {
+    expect run_command("in.json")
+      == if exit_code == 0 {
+        CommandResult { stdout: text }
+      } else {
+        CommandResult { exit_code, stderr: text }
+      }
+  })
+}
+
+test "each saved chamber has one text" {
+  name = each(case_files.filter_map(file => file.0.strip_suffix(".json")))
+  expect case_files.count(file => file.0.starts_with("{name}.exit")) == 1
+}
+
 test "a file that can't be used is refused with 2" with scenarios {
   with_input(`{"parties": [{"name": "Red", "strength": -1}], "committees": []}`, () => {
     expect run_command("in.json") == CommandResult {

@@ -1,0 +1,13 @@
+{
+  "parties": [
+    {"name": "Labour", "strength": 52},
+    {"name": "Tory", "strength": 41},
+    {"name": "Liberal", "strength": 7}
+  ],
+  "committees": [
+    {"name": "Finance", "size": 9},
+    {"name": "Health", "size": 9},
+    {"name": "Justice", "size": 12}
+  ],
+  "government": {"parties": ["Liberal"], "required": ["Health", "Finance"], "wanted": []}
+}

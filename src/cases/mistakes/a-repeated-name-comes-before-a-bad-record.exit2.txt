@@ -1,0 +1,1 @@
+fair-shares: in.json: "tory" is listed twice
