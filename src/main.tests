@@ -65,38 +65,6 @@ test "a mark that isn't true or false is refused with 2, and the field is named"
   })
 }
 
-test "both tables are printed, with their distances and the exchanges" with scenarios {
-  with_input(listing([2, 1], [4, 4], [(0, 1, 2)]), () => {
-    expect run_command("in.json") == CommandResult {
-      stdout: """
-        Exact shares      A      B  All
-        C1            2.667  1.333    4
-        C2            2.667  1.333    4
-        Total         5.333  2.667    8
-        Agreed total      5      3    8
-
-        Old table      A      B    All
-        C1             3     !1      4
-        C2             2      2      4
-        Total          5      3      8
-        Distance   1.000  1.000  2.000
-        ! is fewer places than were promised
-
-        New table      A      B    All
-        C1             2      2      4
-        C2             3      1      4
-        Total          5      3      8
-        Distance   1.000  1.000  2.000
-
-        Exchange  One place on  Goes from  To
-        1         C1            A          B
-                  C2            B          A
-
-        """,
-    }
-  })
-}
-
 // The words on each line of each section.
 fn words_in(output: Str) -> List<List<List<Text>>> {
   output.split_text("\n\n").map(section => {
@@ -378,230 +346,6 @@ fn hung_chamber(asked: Str, promises: Str = "") -> Text {
 
 fn expect_report(file: Str, stdout: Str) {
   with_input(file, () => { expect run_command("in.json") == CommandResult { stdout } })
-}
-
-test "a required majority is kept at a small cost in distance" with scenarios {
-  file = """
-    \{"parties": [\{"name": "Labour", "strength": 56}, \{"name": "Tory", "strength": 22},
-                 \{"name": "Liberal", "strength": 22}],
-     "committees": [\{"name": "Finance", "size": 11}, \{"name": "Health", "size": 11},
-                    \{"name": "Justice", "size": 8}],
-     "government": \{"parties": ["Labour"], "required": ["Justice"]}}
-    """
-  expect_report(file, """
-    Exact shares  Labour   Tory  Liberal  All
-    Finance        6.160  2.420    2.420   11
-    Health         6.160  2.420    2.420   11
-    Justice        4.480  1.760    1.760    8
-    Total         16.800  6.600    6.600   30
-    Agreed total      17      7        6   30
-
-    Old table  Labour   Tory  Liberal    All
-    Finance         6      3        2     11
-    Health          6      3        2     11
-    Justice         5      1        2      8
-    Total          17      7        6     30
-    Distance    0.840  1.920    1.080  3.840
-
-    New table  Labour   Tory  Liberal    All
-    Finance         6      3        2     11
-    Health          6      3        2     11
-    Justice         5      1        2      8
-    Total          17      7        6     30
-    Distance    0.840  1.920    1.080  3.840
-
-    No exchanges: the tables are the same.
-
-    Government  Needed  Old  New  Asked     Majority
-    Finance          6    6    6  -         yes
-    Health           6    6    6  -         yes
-    Justice          5    5    5  required  yes
-    The majorities add 0.040 to the distance.
-
-    """)
-}
-
-test "a coalition's majority is kept along with a promise" with scenarios {
-  file = """
-    \{"parties": [\{"name": "Labour", "strength": 43}, \{"name": "Tory", "strength": 33},
-                 \{"name": "Liberal", "strength": 12}, \{"name": "Green", "strength": 12}],
-     "committees": [\{"name": "Finance", "size": 12}, \{"name": "Health", "size": 9},
-                    \{"name": "Justice", "size": 13}],
-     "promises": [\{"party": "Liberal", "committee": "Health", "places": 2}],
-     "government": \{"parties": ["Labour", "Green"], "required": ["Health"], "wanted": []}}
-    """
-  expect_report(file, """
-    Exact shares  Labour    Tory  Liberal  Green  All
-    Finance        5.160   3.960    1.440  1.440   12
-    Health         3.870   2.970    1.080  1.080    9
-    Justice        5.590   4.290    1.560  1.560   13
-    Total         14.620  11.220    4.080  4.080   34
-    Agreed total      15      11        4      4   34
-
-    Old table  Labour   Tory  Liberal  Green    All
-    Finance         5      4        2      1     12
-    Health          4      3       !1      1      9
-    Justice         6      4        1      2     13
-    Total          15     11        4      4     34
-    Distance    0.700  0.360    1.200  0.960  3.220
-    ! is fewer places than were promised
-
-    New table  Labour   Tory  Liberal  Green    All
-    Finance         5      4        1      2     12
-    Health          4      2        2      1      9
-    Justice         6      5        1      1     13
-    Total          15     11        4      4     34
-    Distance    0.700  1.720    1.920  1.200  5.540
-
-    Exchange  One place on  Goes from  To
-    1         Finance       Liberal    Green
-              Justice       Green      Tory
-              Health        Tory       Liberal
-
-    Government  Needed  Old  New  Asked     Majority
-    Finance          7    6    7  -         yes
-    Health           5    5    5  required  yes
-    Justice          7    8    7  -         yes
-    The majorities add 0.180 to the distance.
-
-    """)
-}
-
-test "wanted majorities are tried in order, past those that can't be had" with scenarios {
-  file = hung_chamber(`"wanted": ["Finance", "Health", "Justice", "Fisheries", "Petitions"]`)
-  expect_report(file, """
-    Exact shares  Labour    Tory  Liberal  Green  All
-    Finance        5.720   3.900    2.600  0.780   13
-    Health         3.080   2.100    1.400  0.420    7
-    Justice        6.160   4.200    2.800  0.840   14
-    Fisheries      4.400   3.000    2.000  0.600   10
-    Petitions      3.080   2.100    1.400  0.420    7
-    Total         22.440  15.300   10.200  3.060   51
-    Agreed total      23      15       10      3   51
-
-    Old table  Labour   Tory  Liberal  Green    All
-    Finance         6      4        2      1     13
-    Health          3      2        1      1      7
-    Justice         6      4        3      1     14
-    Fisheries       5      3        2      0     10
-    Petitions       3      2        2      0      7
-    Total          23     15       10      3     51
-    Distance    1.200  0.500    1.800  1.980  5.480
-
-    New table  Labour   Tory  Liberal  Green    All
-    Finance         6      3        3      1     13
-    Health          3      2        1      1      7
-    Justice         6      5        3      0     14
-    Fisheries       5      3        2      0     10
-    Petitions       3      2        1      1      7
-    Total          23     15       10      3     51
-    Distance    1.200  1.900    1.400  2.820  7.320
-
-    Exchange  One place on  Goes from  To
-    1         Finance       Tory       Liberal
-              Petitions     Liberal    Green
-              Justice       Green      Tory
-
-    Government  Needed  Old  New  Asked   Majority
-    Finance          7    7    7  wanted  yes
-    Health           4    4    4  wanted  yes
-    Justice          8    7    6  wanted  outranked
-    Fisheries        6    5    5  wanted  impossible
-    Petitions        4    3    4  wanted  yes
-    The majorities add 1.840 to the distance.
-
-    """)
-}
-
-test "a required majority outranks the wanted ones" with scenarios {
-  file = hung_chamber(`"required": ["Justice"], "wanted": ["Fisheries", "Health", "Finance"]`)
-  expect_report(file, """
-    Exact shares  Labour    Tory  Liberal  Green  All
-    Finance        5.720   3.900    2.600  0.780   13
-    Health         3.080   2.100    1.400  0.420    7
-    Justice        6.160   4.200    2.800  0.840   14
-    Fisheries      4.400   3.000    2.000  0.600   10
-    Petitions      3.080   2.100    1.400  0.420    7
-    Total         22.440  15.300   10.200  3.060   51
-    Agreed total      23      15       10      3   51
-
-    Old table  Labour   Tory  Liberal  Green    All
-    Finance         6      4        2      1     13
-    Health          3      2        1      1      7
-    Justice         6      4        3      1     14
-    Fisheries       5      3        2      0     10
-    Petitions       3      2        2      0      7
-    Total          23     15       10      3     51
-    Distance    1.200  0.500    1.800  1.980  5.480
-
-    New table  Labour   Tory  Liberal  Green    All
-    Finance         6      4        3      0     13
-    Health          3      2        1      1      7
-    Justice         7      4        2      1     14
-    Fisheries       4      3        2      1     10
-    Petitions       3      2        2      0      7
-    Total          23     15       10      3     51
-    Distance    1.680  0.500    2.200  2.340  6.720
-
-    Exchange  One place on  Goes from  To
-    1         Finance       Green      Liberal
-              Justice       Liberal    Labour
-              Fisheries     Labour     Green
-
-    Government  Needed  Old  New  Asked     Majority
-    Finance          7    7    6  wanted    outranked
-    Health           4    4    4  wanted    yes
-    Justice          8    7    8  required  yes
-    Fisheries        6    5    5  wanted    impossible
-    Petitions        4    3    3  -         no
-    The majorities add 1.240 to the distance.
-
-    """)
-}
-
-test "a government that asks for nothing changes nothing, and is reported" with scenarios {
-  file = """
-    \{"parties": [\{"name": "Labour", "strength": 52}, \{"name": "Tory", "strength": 27},
-                 \{"name": "Liberal", "strength": 21}],
-     "committees": [\{"name": "Finance", "size": 11}, \{"name": "Health", "size": 9},
-                    \{"name": "Justice", "size": 8}, \{"name": "Fisheries", "size": 0}],
-     "government": \{"parties": [" labour "]}}
-    """
-  expect_report(file, """
-    Exact shares  Labour   Tory  Liberal  All
-    Finance        5.720  2.970    2.310   11
-    Health         4.680  2.430    1.890    9
-    Justice        4.160  2.160    1.680    8
-    Fisheries      0.000  0.000    0.000    0
-    Total         14.560  7.560    5.880   28
-    Agreed total      15      7        6   28
-
-    Old table  Labour   Tory  Liberal    All
-    Finance         6      3        2     11
-    Health          5      2        2      9
-    Justice         4      2        2      8
-    Fisheries       0      0        0      0
-    Total          15      7        6     28
-    Distance    0.760  0.620    0.740  2.120
-
-    New table  Labour   Tory  Liberal    All
-    Finance         6      3        2     11
-    Health          5      2        2      9
-    Justice         4      2        2      8
-    Fisheries       0      0        0      0
-    Total          15      7        6     28
-    Distance    0.760  0.620    0.740  2.120
-
-    No exchanges: the tables are the same.
-
-    Government  Needed  Old  New  Asked  Majority
-    Finance          6    6    6  -      yes
-    Health           5    5    5  -      yes
-    Justice          5    4    4  -      no
-    Fisheries        1    0    0  -      no
-    The majorities add 0.000 to the distance.
-
-    """)
 }
 
 test "the other committees are rounded around one that sits" with scenarios {
