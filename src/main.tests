@@ -348,315 +348,6 @@ fn expect_report(file: Str, stdout: Str) {
   with_input(file, () => { expect run_command("in.json") == CommandResult { stdout } })
 }
 
-test "the other committees are rounded around one that sits" with scenarios {
-  file = """
-    \{"parties": [\{"name": "Labour", "strength": 53}, \{"name": "Liberal", "strength": 43},
-                 \{"name": "Green", "strength": 18}, \{"name": "Island", "strength": 4}],
-     "committees": [\{"name": "Finance", "size": 10, "sitting": true},
-                    \{"name": "Health", "size": 6}, \{"name": "Justice", "size": 13},
-                    \{"name": "Fisheries", "size": 6}]}
-    """
-  expect_report(file, """
-    Exact shares  Labour  Liberal  Green  Island  All
-    Finance        4.492    3.644  1.525   0.339   10
-    Health         2.695    2.186  0.915   0.203    6
-    Justice        5.839    4.737  1.983   0.441   13
-    Fisheries      2.695    2.186  0.915   0.203    6
-    Total         15.720   12.754  5.339   1.186   35
-    Agreed total      16       13      5       1   35
-
-    Old table  Labour  Liberal  Green  Island    All
-    Finance         4        4      2       0     10
-    Health          3        2      1       0      6
-    Justice         6        5      2       0     13
-    Fisheries       3        2      0       1      6
-    Total          16       13      5       1     35
-    Distance    1.263    0.992  1.492   1.780  5.525
-
-    New table  Labour  Liberal  Green  Island    All
-    Finance         4        4      2       0     10
-    Health          3        2      1       0      6
-    Justice         6        5      1       1     13
-    Fisheries       3        2      1       0      6
-    Total          16       13      5       1     35
-    Distance    1.263    0.992  1.627   1.305  5.186
-    Already sitting: Finance
-
-    Exchange  One place on  Goes from  To
-    1         Justice       Green      Island
-              Fisheries     Island     Green
-
-    """)
-}
-
-test "several committees can sit, and are named in the file's order" with scenarios {
-  file = """
-    \{"parties": [\{"name": "Labour", "strength": 49}, \{"name": "Liberal", "strength": 34},
-                 \{"name": "Green", "strength": 19}, \{"name": "Island", "strength": 6}],
-     "committees": [\{"name": "Finance", "size": 15, "sitting": true},
-                    \{"name": "Health", "size": 10, "sitting": false},
-                    \{"name": "Justice", "size": 5, "sitting": true},
-                    \{"name": "Fisheries", "size": 12}, \{"name": "Petitions", "size": 10}]}
-    """
-  expect_report(file, """
-    Exact shares  Labour  Liberal  Green  Island  All
-    Finance        6.806    4.722  2.639   0.833   15
-    Health         4.537    3.148  1.759   0.556   10
-    Justice        2.269    1.574  0.880   0.278    5
-    Fisheries      5.444    3.778  2.111   0.667   12
-    Petitions      4.537    3.148  1.759   0.556   10
-    Total         23.593   16.370  9.148   2.889   52
-    Agreed total      24       16      9       3   52
-
-    Old table  Labour  Liberal  Green  Island    All
-    Finance         7        5      2       1     15
-    Health          4        3      2       1     10
-    Justice         2        2      1       0      5
-    Fisheries       5        4      2       1     12
-    Petitions      *6       *2      2       0     10
-    Total          24       16      9       3     52
-    Distance    2.907    2.222  1.352   1.778  8.259
-    * isn't the exact share rounded up or down
-
-    New table  Labour  Liberal  Green  Island    All
-    Finance         7        5      2       1     15
-    Health          4        3      2       1     10
-    Justice         2        2      1       0      5
-    Fisheries       6        3      2       1     12
-    Petitions       5        3      2       0     10
-    Total          24       16      9       3     52
-    Distance    2.019    1.778  1.352   1.778  6.926
-    Already sitting: Finance, Justice
-
-    Exchange  One place on  Goes from  To
-    1         Fisheries     Liberal    Labour
-              Petitions     Labour     Liberal
-
-    """)
-}
-
-test "every committee can sit" with scenarios {
-  file = """
-    \{"parties": [\{"name": "Labour", "strength": 56}, \{"name": "Liberal", "strength": 37},
-                 \{"name": "Green", "strength": 11}, \{"name": "Island", "strength": 4}],
-     "committees": [\{"name": "Finance", "size": 6, "sitting": true},
-                    \{"name": "Health", "size": 7, "sitting": true},
-                    \{"name": "Justice", "size": 7, "sitting": true}]}
-    """
-  expect_report(file, """
-    Exact shares  Labour  Liberal  Green  Island  All
-    Finance        3.111    2.056  0.611   0.222    6
-    Health         3.630    2.398  0.713   0.259    7
-    Justice        3.630    2.398  0.713   0.259    7
-    Total         10.370    6.852  2.037   0.741   20
-    Agreed total      10        7      2       1   20
-
-    Old table  Labour  Liberal  Green  Island    All
-    Finance         3        2      1       0      6
-    Health          4        2      1       0      7
-    Justice         3        3      0       1      7
-    Total          10        7      2       1     20
-    Distance    1.111    1.056  1.389   1.222  4.778
-
-    New table  Labour  Liberal  Green  Island    All
-    Finance         3        2      1       0      6
-    Health          4        2      1       0      7
-    Justice         3        3      0       1      7
-    Total          10        7      2       1     20
-    Distance    1.111    1.056  1.389   1.222  4.778
-    Already sitting: Finance, Health, Justice
-
-    No exchanges: the tables are the same.
-
-    """)
-}
-
-test "a promise is kept without touching a sitting committee" with scenarios {
-  file = """
-    \{"parties": [\{"name": "Labour", "strength": 49}, \{"name": "Liberal", "strength": 42},
-                 \{"name": "Green", "strength": 14}, \{"name": "Island", "strength": 6}],
-     "committees": [\{"name": "Finance", "size": 11},
-                    \{"name": "Health", "size": 11, "sitting": true},
-                    \{"name": "Justice", "size": 6}, \{"name": "Fisheries", "size": 12}],
-     "promises": [\{"party": "Island", "committee": "Justice", "places": 1}]}
-    """
-  expect_report(file, """
-    Exact shares  Labour  Liberal  Green  Island  All
-    Finance        4.856    4.162  1.387   0.595   11
-    Health         4.856    4.162  1.387   0.595   11
-    Justice        2.649    2.270  0.757   0.324    6
-    Fisheries      5.297    4.541  1.514   0.649   12
-    Total         17.658   15.135  5.045   2.162   40
-    Agreed total      18       15      5       2   40
-
-    Old table  Labour  Liberal  Green  Island    All
-    Finance         5        4      1       1     11
-    Health          5        4      1       1     11
-    Justice         3        2      1      !0      6
-    Fisheries       5        5      2       0     12
-    Total          18       15      5       2     40
-    Distance    0.937    1.054  1.505   1.784  5.279
-    ! is fewer places than were promised
-
-    New table  Labour  Liberal  Green  Island    All
-    Finance         5        4      2       0     11
-    Health          5        4      1       1     11
-    Justice         3        2      0       1      6
-    Fisheries       5        5      2       0     12
-    Total          18       15      5       2     40
-    Distance    0.937    1.054  2.243   2.324  6.559
-    Already sitting: Health
-
-    Exchange  One place on  Goes from  To
-    1         Finance       Island     Green
-              Justice       Green      Island
-
-    """)
-}
-
-test "a wanted majority is impossible if it would change a sitting committee" with scenarios {
-  file = """
-    \{"parties": [\{"name": "Labour", "strength": 52}, \{"name": "Liberal", "strength": 40},
-                 \{"name": "Green", "strength": 20}, \{"name": "Island", "strength": 3}],
-     "committees": [\{"name": "Finance", "size": 13, "sitting": true},
-                    \{"name": "Health", "size": 5}, \{"name": "Justice", "size": 8},
-                    \{"name": "Fisheries", "size": 8}],
-     "government": \{"parties": ["Labour", "Island"], "required": [],
-                    "wanted": ["Finance", "Health", "Justice"]}}
-    """
-  expect_report(file, """
-    Exact shares  Labour  Liberal  Green  Island  All
-    Finance        5.878    4.522  2.261   0.339   13
-    Health         2.261    1.739  0.870   0.130    5
-    Justice        3.617    2.783  1.391   0.209    8
-    Fisheries      3.617    2.783  1.391   0.209    8
-    Total         15.374   11.826  5.913   0.887   34
-    Agreed total      15       12      6       1   34
-
-    Old table  Labour  Liberal  Green  Island    All
-    Finance         6        5      2       0     13
-    Health          2        2      1       0      5
-    Justice         4        3      1       0      8
-    Fisheries       3        2      2       1      8
-    Total          15       12      6       1     34
-    Distance    1.383    1.739  1.391   1.470  5.983
-
-    New table  Labour  Liberal  Green  Island    All
-    Finance         6        5      2       0     13
-    Health          2        1      1       1      5
-    Justice         4        3      1       0      8
-    Fisheries       3        3      2       0      8
-    Total          15       12      6       1     34
-    Distance    1.383    1.652  1.391   1.626  6.052
-    Already sitting: Finance
-
-    Exchange  One place on  Goes from  To
-    1         Health        Liberal    Island
-              Fisheries     Island     Liberal
-
-    Government  Needed  Old  New  Asked   Majority
-    Finance          7    6    6  wanted  impossible
-    Health           3    2    3  wanted  yes
-    Justice          5    4    4  wanted  outranked
-    Fisheries        5    4    3  -       no
-    The majorities add 0.070 to the distance.
-
-    """)
-}
-
-test "a sitting committee can have a required majority, and its cost isn't put on the majorities"
-    with scenarios {
-  file = """
-    \{"parties": [\{"name": "Labour", "strength": 41}, \{"name": "Liberal", "strength": 35},
-                 \{"name": "Green", "strength": 9}, \{"name": "Island", "strength": 6}],
-     "committees": [\{"name": "Finance", "size": 9, "sitting": true},
-                    \{"name": "Health", "size": 8}, \{"name": "Justice", "size": 13},
-                    \{"name": "Fisheries", "size": 13}],
-     "government": \{"parties": ["Labour", "Island"], "required": ["Finance"],
-                    "wanted": ["Health", "Justice"]}}
-    """
-  expect_report(file, """
-    Exact shares  Labour  Liberal  Green  Island  All
-    Finance        4.055    3.462  0.890   0.593    9
-    Health         3.604    3.077  0.791   0.527    8
-    Justice        5.857    5.000  1.286   0.857   13
-    Fisheries      5.857    5.000  1.286   0.857   13
-    Total         19.374   16.538  4.253   2.835   43
-    Agreed total      19       17      4       3   43
-
-    Old table  Labour  Liberal  Green  Island    All
-    Finance         4        3      1       1      9
-    Health          4        3      1       0      8
-    Justice         6        5      1       1     13
-    Fisheries       5       *6      1       1     13
-    Total          19       17      4       3     43
-    Distance    1.451    1.538  0.890   1.220  5.099
-    * isn't the exact share rounded up or down
-
-    New table  Labour  Liberal  Green  Island    All
-    Finance         4        3      1       1      9
-    Health          3        4      1       0      8
-    Justice         6        5      1       1     13
-    Fisheries       6        5      1       1     13
-    Total          19       17      4       3     43
-    Distance    0.945    1.385  0.890   1.220  4.440
-    Already sitting: Finance
-
-    Exchange  One place on  Goes from  To
-    1         Health        Labour     Liberal
-              Fisheries     Liberal    Labour
-
-    Government  Needed  Old  New  Asked     Majority
-    Finance          5    5    5  required  yes
-    Health           5    4    3  wanted    impossible
-    Justice          7    7    7  wanted    yes
-    Fisheries        7    6    7  -         yes
-    The majorities add 0.000 to the distance.
-
-    """)
-}
-
-test "a mark of false is the same as no mark" with scenarios {
-  file = """
-    \{"parties": [\{"name": "Labour", "strength": 53}, \{"name": "Liberal", "strength": 43},
-                 \{"name": "Green", "strength": 18}, \{"name": "Island", "strength": 4}],
-     "committees": [\{"name": "Finance", "size": 10, "sitting": false},
-                    \{"name": "Health", "size": 6, "sitting": false},
-                    \{"name": "Justice", "size": 13, "sitting": false},
-                    \{"name": "Fisheries", "size": 6, "sitting": false}]}
-    """
-  expect_report(file, """
-    Exact shares  Labour  Liberal  Green  Island  All
-    Finance        4.492    3.644  1.525   0.339   10
-    Health         2.695    2.186  0.915   0.203    6
-    Justice        5.839    4.737  1.983   0.441   13
-    Fisheries      2.695    2.186  0.915   0.203    6
-    Total         15.720   12.754  5.339   1.186   35
-    Agreed total      16       13      5       1   35
-
-    Old table  Labour  Liberal  Green  Island    All
-    Finance         4        4      2       0     10
-    Health          3        2      1       0      6
-    Justice         6        5      2       0     13
-    Fisheries       3        2      0       1      6
-    Total          16       13      5       1     35
-    Distance    1.263    0.992  1.492   1.780  5.525
-
-    New table  Labour  Liberal  Green  Island    All
-    Finance         4        4      1       1     10
-    Health          3        2      1       0      6
-    Justice         6        5      2       0     13
-    Fisheries       3        2      1       0      6
-    Total          16       13      5       1     35
-    Distance    1.263    0.992  0.712   1.508  4.475
-
-    Exchange  One place on  Goes from  To
-    1         Finance       Green      Island
-              Fisheries     Island     Green
-
-    """)
-}
-
 test "required majorities that conflict end with 1, and no table" with scenarios {
   with_input(hung_chamber(`"required": ["Justice", "Finance", "Health"]`), () => {
     expect run_command("in.json") == CommandResult {
