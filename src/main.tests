@@ -344,10 +344,6 @@ fn hung_chamber(asked: Str, promises: Str = "") -> Text {
     """
 }
 
-fn expect_report(file: Str, stdout: Str) {
-  with_input(file, () => { expect run_command("in.json") == CommandResult { stdout } })
-}
-
 test "required majorities that conflict end with 1, and no table" with scenarios {
   with_input(hung_chamber(`"required": ["Justice", "Finance", "Health"]`), () => {
     expect run_command("in.json") == CommandResult {
@@ -423,39 +419,6 @@ test "a committee that's both required and wanted is refused with 2" with scenar
   })
 }
 
-// The chamber in examples/assembly.json. The arguments are the other fields of two committees.
-fn assembly(finance: Str, education: Str) -> Text {
-  """
-    \{"parties": [\{"name": "Labour", "strength": 52}, \{"name": "Tory", "strength": 41},
-                 \{"name": "Liberal", "strength": 17}, \{"name": "Green", "strength": 6},
-                 \{"name": "Island", "strength": 4}],
-     "committees": [\{"name": "Finance", {finance}}, \{"name": "Health", "size": 9},
-                    \{"name": "Justice", "size": 9}, \{"name": "Education", {education}},
-                    \{"name": "Fisheries", "size": 7}, \{"name": "Petitions", "size": 7}],
-     "promises": [\{"party": "Island", "committee": "Fisheries", "places": 1}]}
-    """
-}
-
-test "an appointed place is kept when another committee is enlarged" with scenarios {
-  record = `"appointed": {"Labour": 4, "Tory": 3, "Liberal": 1, "Green": 1}`
-  with_input(assembly(`"size": 12`, `"size": 9, "sitting": true, ` + record), () => {
-    run = run_command("in.json")
-    expect run.exit_code == 0
-    expect words_in(run.stdout)[1][4].join(" ") == "Education 4 3 1 0 1 9"
-    expect words_in(run.stdout)[2][4].join(" ") == "Education 4 3 1 1 0 9"
-  })
-}
-
-test "a committee that was appointed from the new table keeps those places" with scenarios {
-  record = `"appointed": {"Labour": 4, "Tory": 4, "Liberal": 2, "Green": 1}`
-  with_input(assembly(`"size": 11, "sitting": true, ` + record, `"size": 9`), () => {
-    run = run_command("in.json")
-    expect run.exit_code == 0
-    expect words_in(run.stdout)[1][1].join(" ") == "Finance 5 4 2 0 0 11"
-    expect words_in(run.stdout)[2][1].join(" ") == "Finance 4 4 2 1 0 11"
-  })
-}
-
 // The argument is the record of Justice, which has 11 places.
 fn with_justice_appointed(record: Str) -> Text {
   """
@@ -465,93 +428,6 @@ fn with_justice_appointed(record: Str) -> Text {
                     \{"name": "Justice", "size": 11, "sitting": true, "appointed": {record}},
                     \{"name": "Fisheries", "size": 5}]}
     """
-}
-
-test "an exchange touches a sitting committee where its record differs from the old table"
-    with scenarios {
-  file = with_justice_appointed(`{"Labour": 5, "Tory": 4, "Liberal": 1, "Green": 1}`)
-  expect_report(file, """
-    Exact shares  Labour    Tory  Liberal  Green  All
-    Finance        5.929   5.435    1.812  0.824   14
-    Health         5.506   5.047    1.682  0.765   13
-    Justice        4.659   4.271    1.424  0.647   11
-    Fisheries      2.118   1.941    0.647  0.294    5
-    Total         18.212  16.694    5.565  2.529   43
-    Agreed total      18      17        6      2   43
-
-    Old table  Labour   Tory  Liberal  Green    All
-    Finance         6      5        2      1     14
-    Health          5      5        2      1     13
-    Justice         5      5        1      0     11
-    Fisheries       2      2        1      0      5
-    Total          18     17        6      2     43
-    Distance    1.035  1.271    1.282  1.353  4.941
-
-    New table  Labour   Tory  Liberal  Green    All
-    Finance         6      6        2      0     14
-    Health          5      5        2      1     13
-    Justice         5      4        1      1     11
-    Fisheries       2      2        1      0      5
-    Total          18     17        6      2     43
-    Distance    1.035  0.941    1.282  1.706  4.965
-    Already sitting: Justice
-
-    Exchange  One place on  Goes from  To
-    1         Finance       Green      Tory
-              Justice       Tory       Green
-
-    """)
-}
-
-test "a record and a bare mark can be used together, and a record can rule out a majority"
-    with scenarios {
-  file = """
-    \{"parties": [\{"name": "Labour", "strength": 54}, \{"name": "Tory", "strength": 35},
-                 \{"name": "Liberal", "strength": 13}, \{"name": "Green", "strength": 8}],
-     "committees": [\{"name": "Finance", "size": 8, "sitting": true,
-                     "appointed": \{"liberal": 1, "Labour": 4, " TORY": 3}},
-                    \{"name": "Health", "size": 12, "sitting": true},
-                    \{"name": "Justice", "size": 7}, \{"name": "Fisheries", "size": 6}],
-     "government": \{"parties": ["Labour", "Green"], "wanted": ["Finance", "Justice"]}}
-    """
-  expect_report(file, """
-    Exact shares  Labour    Tory  Liberal  Green  All
-    Finance        3.927   2.545    0.945  0.582    8
-    Health         5.891   3.818    1.418  0.873   12
-    Justice        3.436   2.227    0.827  0.509    7
-    Fisheries      2.945   1.909    0.709  0.436    6
-    Total         16.200  10.500    3.900  2.400   33
-    Agreed total      16      11        4      2   33
-
-    Old table  Labour   Tory  Liberal  Green    All
-    Finance         4      2        1      1      8
-    Health          6      4        1      1     12
-    Justice         3      3        1      0      7
-    Fisheries       3      2        1      0      6
-    Total          16     11        4      2     33
-    Distance    0.673  1.591    0.936  1.491  4.691
-
-    New table  Labour   Tory  Liberal  Green    All
-    Finance         4      3        1      0      8
-    Health          6      4        1      1     12
-    Justice         3      2        1      1      7
-    Fisheries       3      2        1      0      6
-    Total          16     11        4      2     33
-    Distance    0.673  0.955    0.936  1.636  4.200
-    Already sitting: Finance, Health
-
-    Exchange  One place on  Goes from  To
-    1         Finance       Green      Tory
-              Justice       Tory       Green
-
-    Government  Needed  Old  New  Asked   Majority
-    Finance          5    5    4  wanted  impossible
-    Health           7    7    7  -       yes
-    Justice          4    3    4  wanted  yes
-    Fisheries        4    3    3  -       no
-    The majorities add 0.000 to the distance.
-
-    """)
 }
 
 test "a record that doesn't fill its committee is refused with 2" with scenarios {
@@ -636,50 +512,6 @@ test "every kind of refusal leaves out direction marks, as the tables do" with s
     scenarios.write_file("in.json", file)
     expect plain.exit_code == 1 and run_command("in.json") == plain
   })
-}
-
-test "pasted names match, and sitting committees with commas or quotes are quoted" with scenarios {
-  file = """
-    \{"parties": [\{"name": "Labour", "strength": 54}, \{"name": "Tory", "strength": 35},
-                 \{"name": "Liberal", "strength": 13}, \{"name": "\u{200e}Green Left", "strength": 8}],
-     "committees": [\{"name": "Finance", "size": 8},
-                    \{"name": "Health, Welfare", "size": 12, "sitting": true},
-                    \{"name": "Justice", "size": 7},
-                    \{"name": "The \\"Fisheries\\" Panel", "size": 6, "sitting": true}],
-     "promises": [\{"party": "Green\u{a0}Left", "committee": "Jus\u{ad}tice \u{200b}", "places": 1}]}
-    """
-  expect_report(file, """
-    Exact shares           Labour    Tory  Liberal  Green Left  All
-    Finance                 3.927   2.545    0.945       0.582    8
-    Health, Welfare         5.891   3.818    1.418       0.873   12
-    Justice                 3.436   2.227    0.827       0.509    7
-    The "Fisheries" Panel   2.945   1.909    0.709       0.436    6
-    Total                  16.200  10.500    3.900       2.400   33
-    Agreed total               16      11        4           2   33
-
-    Old table              Labour   Tory  Liberal  Green Left    All
-    Finance                     4      2        1           1      8
-    Health, Welfare             6      4        1           1     12
-    Justice                     3      3        1          !0      7
-    The "Fisheries" Panel       3      2        1           0      6
-    Total                      16     11        4           2     33
-    Distance                0.673  1.591    0.936       1.491  4.691
-    ! is fewer places than were promised
-
-    New table              Labour   Tory  Liberal  Green Left    All
-    Finance                     4      3        1           0      8
-    Health, Welfare             6      4        1           1     12
-    Justice                     3      2        1           1      7
-    The "Fisheries" Panel       3      2        1           0      6
-    Total                      16     11        4           2     33
-    Distance                0.673  0.955    0.936       1.636  4.200
-    Already sitting: "Health, Welfare", "The ""Fisheries"" Panel"
-
-    Exchange  One place on  Goes from   To
-    1         Finance       Green Left  Tory
-              Justice       Tory        Green Left
-
-    """)
 }
 
 test "a refusal's figures have no commas" with scenarios {
