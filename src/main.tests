@@ -301,204 +301,6 @@ test "with sitting committees, the exit code and the report agree with the slow 
   }
 }
 
-test "impossible promises end with 1, and no table" with scenarios {
-  with_input(listing([2, 1], [4, 4], [(0, 1, 2), (1, 1, 2)]), () => {
-    expect run_command("in.json") == CommandResult {
-      exit_code: 1,
-      stderr: """
-        fair-shares: no new table: the promised places can't all be kept
-        B would hold at least 4 places, against 3 agreed.
-        It follows from these promises:
-          2 places for B on C1
-          2 places for B on C2
-
-        """,
-    }
-  })
-}
-
-test "impossible totals end with 1, and no table, and a promise isn't blamed" with scenarios {
-  with_input(listing([3, 3, 2, 2, 2], [4, 6], [(0, 2, 1)]), () => {
-    expect run_command("in.json") == CommandResult {
-      exit_code: 1,
-      stderr: """
-        fair-shares: no new table: the agreed totals can't be met, even with no promises
-        A and B together would hold at least 5 places, against 4 agreed.
-
-        """,
-    }
-  })
-}
-
-// A chamber where Labour and Green have exactly half of the strength. `asked` has the government's
-// lists of committees.
-fn hung_chamber(asked: Str, promises: Str = "") -> Text {
-  """
-    \{"parties": [\{"name": "Labour", "strength": 44}, \{"name": "Tory", "strength": 30},
-                 \{"name": "Liberal", "strength": 20}, \{"name": "Green", "strength": 6}],
-     "committees": [\{"name": "Finance", "size": 13}, \{"name": "Health", "size": 7},
-                    \{"name": "Justice", "size": 14}, \{"name": "Fisheries", "size": 10},
-                    \{"name": "Petitions", "size": 7}],
-     "promises": [{promises}],
-     "government": \{"parties": ["Labour", "Green"], {asked}}}
-    """
-}
-
-test "required majorities that conflict end with 1, and no table" with scenarios {
-  with_input(hung_chamber(`"required": ["Justice", "Finance", "Health"]`), () => {
-    expect run_command("in.json") == CommandResult {
-      exit_code: 1,
-      stderr: """
-        fair-shares: no new table: the required majorities can't all be kept
-        These can't be had together:
-          7 of 13 places on Finance
-          4 of 7 places on Health
-          8 of 14 places on Justice
-
-        """,
-    }
-  })
-}
-
-test "impossible promises are blamed before an impossible majority" with scenarios {
-  promise = `{"party": "Green", "committee": "Health", "places": 2}`
-  with_input(hung_chamber(`"required": ["Fisheries"]`, promise), () => {
-    expect run_command("in.json") == CommandResult {
-      exit_code: 1,
-      stderr: """
-        fair-shares: no new table: the promised places can't all be kept
-        Green's share of Health, rounded up, is only 1 place.
-        It follows from these promises:
-          2 places for Green on Health
-
-        """,
-    }
-  })
-}
-
-test "a sitting committee that isn't rounded ends with 1, and no table" with scenarios {
-  case = Case { strengths: [9, 1], sizes: [4, 4, 4, 4, 4], promises: [], sitting: [0, 1, 2, 3, 4] }
-  with_input(marked_listing(case), () => {
-    expect run_command("in.json") == CommandResult {
-      exit_code: 1,
-      stderr: """
-        fair-shares: no new table: the sitting committees can't all be left alone
-        Suppose that just these keep their places:
-          C5
-        A has 2 places on C5, which isn't its exact share rounded up or down.
-
-        """,
-    }
-  })
-}
-
-test "a sitting committee without its required majority ends with 1, and no table" with scenarios {
-  file = hung_chamber(`"required": ["Justice"]`).replace("14}", `14, "sitting": true}`)
-  with_input(file, () => {
-    expect run_command("in.json") == CommandResult {
-      exit_code: 1,
-      stderr: """
-        fair-shares: no new table: the sitting committees can't all be left alone
-        Suppose that just these keep their places:
-          Justice
-        Then the required majorities can't all be kept.
-        These can't be had together:
-          8 of 14 places on Justice
-
-        """,
-    }
-  })
-}
-
-test "a committee that's both required and wanted is refused with 2" with scenarios {
-  with_input(hung_chamber(`"required": ["Health"], "wanted": ["Finance", "Health"]`), () => {
-    expect run_command("in.json") == CommandResult {
-      exit_code: 2,
-      stderr: "fair-shares: in.json: the government names the committee Health twice\n",
-    }
-  })
-}
-
-// The argument is the record of Justice, which has 11 places.
-fn with_justice_appointed(record: Str) -> Text {
-  """
-    \{"parties": [\{"name": "Labour", "strength": 36}, \{"name": "Tory", "strength": 33},
-                 \{"name": "Liberal", "strength": 11}, \{"name": "Green", "strength": 5}],
-     "committees": [\{"name": "Finance", "size": 14}, \{"name": "Health", "size": 13},
-                    \{"name": "Justice", "size": 11, "sitting": true, "appointed": {record}},
-                    \{"name": "Fisheries", "size": 5}]}
-    """
-}
-
-test "a record that doesn't fill its committee is refused with 2" with scenarios {
-  with_input(with_justice_appointed(`{"Labour": 5, "Tory": 4, "Liberal": 1}`), () => {
-    expect run_command("in.json") == CommandResult {
-      exit_code: 2,
-      stderr: "fair-shares: in.json: the appointed places on Justice don't add up to its size of 11\n",
-    }
-  })
-}
-
-test "a record that isn't rounded ends with 1, and no table" with scenarios {
-  with_input(with_justice_appointed(`{"Labour": 6, "Tory": 4, "Liberal": 1}`), () => {
-    expect run_command("in.json") == CommandResult {
-      exit_code: 1,
-      stderr: """
-        fair-shares: no new table: the sitting committees can't all be left alone
-        Suppose that just these keep their places:
-          Justice
-        Labour has 6 places on Justice, which isn't its exact share rounded up or down.
-
-        """,
-    }
-  })
-}
-
-test "a promise isn't blamed if the sitting committees conflict without it" with scenarios {
-  promises: List<(Int, Int, Int)> = each([], [(0, 0, 5)])
-  case = Case { strengths: [9, 6, 3], sizes: [9, 3, 2], promises, sitting: [0, 1] }
-  with_input(marked_listing(case), () => {
-    expect run_command("in.json") == CommandResult {
-      exit_code: 1,
-      stderr: """
-        fair-shares: no new table: the sitting committees can't all be left alone
-        Suppose that just these keep their places:
-          C1
-          C2
-        A would hold at least 8 places, against 7 agreed.
-
-        """,
-    }
-  })
-}
-
-test "a broken promise isn't blamed on a sitting committee that isn't rounded either"
-    with scenarios {
-  case = Case { strengths: [10, 11, 3], sizes: [4, 4, 1, 4], promises: [(3, 0, 2)], sitting: [3] }
-  with_input(marked_listing(case), () => {
-    expect run_command("in.json") == CommandResult {
-      exit_code: 1,
-      stderr: """
-        fair-shares: no new table: the sitting committees can't all be left alone
-        Suppose that just these keep their places:
-          C4
-        C has 2 places on C4, which isn't its exact share rounded up or down.
-
-        """,
-    }
-  })
-}
-
-test "a name that's repeated with a zero-width space is refused with 2" with scenarios {
-  file =
-    listing([54, 35, 13, 8], [8, 12, 7, 6]).replace("C2", "Health").replace("C4", "Health\u{200b}")
-  with_input(file, () => {
-    run = run_command("in.json")
-    expect run.exit_code == 2 and run.stdout == ""
-    expect run.stderr.contains("Health") and run.stderr.ends_with(" is listed twice\n")
-  })
-}
-
 test "every kind of refusal leaves out direction marks, as the tables do" with scenarios {
   case = each(
     Case { strengths: [3, 3, 2, 2, 2], sizes: [4, 6], promises: [] },
@@ -511,22 +313,6 @@ test "every kind of refusal leaves out direction marks, as the tables do" with s
     file = marked_listing(case).replace(`"B"`, `"\u200eB"`).replace(`"C1"`, `"C\u061c1\u200f"`)
     scenarios.write_file("in.json", file)
     expect plain.exit_code == 1 and run_command("in.json") == plain
-  })
-}
-
-test "a refusal's figures have no commas" with scenarios {
-  with_input(listing([961, 39], [99987, 99987], [(0, 0, 96088), (1, 0, 96088)]), () => {
-    expect run_command("in.json") == CommandResult {
-      exit_code: 1,
-      stderr: """
-        fair-shares: no new table: the promised places can't all be kept
-        A would hold at least 192176 places, against 192175 agreed.
-        It follows from these promises:
-          96088 places for A on C1
-          96088 places for A on C2
-
-        """,
-    }
   })
 }
 

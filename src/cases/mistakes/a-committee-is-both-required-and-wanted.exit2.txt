@@ -1,0 +1,1 @@
+fair-shares: in.json: the government names the committee Health twice

@@ -1,0 +1,1 @@
+fair-shares: in.json: the appointed places on Justice don't add up to its size of 11

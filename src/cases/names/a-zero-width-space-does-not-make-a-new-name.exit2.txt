@@ -1,0 +1,1 @@
+fair-shares: in.json: "Health​" is listed twice
