@@ -1,5 +1,6 @@
 import random
-import ./samples { listing }
+import ./model { Case }
+import ./samples { file_of }
 
 const two_parties = `{"name": "Red", "strength": 5}, {"name": "Green", "strength": 2}`
 const two_committees = `{"name": "Finance", "size": 3}, {"name": "Home Affairs", "size": 4}`
@@ -35,7 +36,7 @@ test "promises are read in any order, from a chamber of any shape" (seed: u64) {
   }
 
   rng.shuffle(edit promises)
-  expect Chamber.read(listing(strengths, sizes, promises)).promised == expected
+  expect Chamber.read(file_of(Case(strengths, sizes, promises))).promised == expected
 }
 
 test "a promise for a name that's both a party and a committee finds each of them" {

@@ -3,10 +3,7 @@ import system { FakeDisk, FakeEnv, FakeLog, FakeStdout }
 import server/scenarios { CommandResult, run_command }
 import ./old_module { OldModule }
 import ./model { Case }
-import ./samples {
-  Marks, Source, draw, draw_sitting, governed_listing, governed_terms, listing, marked_listing,
-  party_name,
-}
+import ./samples { Marks, Names, Source, draw, draw_sitting, file_of, party_name, terms_of }
 
 // Runs a test's commands on a machine that has this text in the file in.json.
 fn with_input(text: Str, scene: fn()) {
@@ -57,7 +54,7 @@ test "a file that can't be used is refused with 2" with scenarios {
 test "a mark that isn't true or false is refused with 2, and the field is named" with scenarios {
   mark = each(`"yes"`, `"true"`, "null", "0", "1", "[]", `{}`)
   reason = if mark == "null" { "is null" } else { "must be true or false" }
-  with_input(listing([2, 1], [4, 5]).replace("5}", "5, \"sitting\": {mark}}"), () => {
+  with_input(file_of(Case([2, 1], [4, 5], sitting: [1])).replace("true", mark), () => {
     expect run_command("in.json") == CommandResult {
       exit_code: 2,
       stderr: "fair-shares: in.json: \"committees[1].sitting\": {reason}\n",
@@ -147,7 +144,7 @@ test "the exit code and every printed word agree with the slow model" with scena
     "",
     () => for seed in 0..500 {
       (case, agreed) = draw(if seed < 12 { Source.unlucky } else { :ordinary }, seed)
-      scenarios.write_file("in.json", listing(case.strengths, case.sizes, case.promises))
+      scenarios.write_file("in.json", file_of(case))
       CommandResult { exit_code, stdout, stderr } = run_command("in.json")
       outputs.push(stdout + stderr)
 
@@ -204,15 +201,15 @@ test "with a government, the exit code and the report agree with the slow model"
     "",
     () => for seed in 0..500 {
       case = model.governed_case(seed)
-      agreed = governed_terms(case)
-      scenarios.write_file("in.json", governed_listing(case))
+      agreed = terms_of(case)
+      scenarios.write_file("in.json", file_of(case))
       CommandResult { exit_code, stdout, stderr } = run_command("in.json")
       outputs.push(stdout + stderr)
 
       fair = case.fair_tables(agreed.totals)
       finalists = case.finalists(fair)
       if fair.is_empty() {
-        scenarios.write_file("in.json", listing(case.strengths, case.sizes, case.promises))
+        scenarios.write_file("in.json", file_of(Case { ..case, government: [] }))
         expect run_command("in.json") == CommandResult { exit_code, stdout, stderr }
       }
 
@@ -246,7 +243,7 @@ test "with sitting committees, the exit code and the report agree with the slow 
     "",
     () => for seed in 0..500 {
       (case, agreed) = draw_sitting(marks, seed)
-      scenarios.write_file("in.json", marked_listing(case))
+      scenarios.write_file("in.json", file_of(case))
       CommandResult { exit_code, stdout, stderr } = run_command("in.json")
       if not case.sitting.is_empty() { outputs.push(stdout + stderr) }
 
@@ -256,7 +253,7 @@ test "with sitting committees, the exit code and the report agree with the slow 
         expect exit_code == 1 and stdout == ""
         unmarked = Case { ..case, sitting: [] }
         if unmarked.finalists(unmarked.fair_tables(agreed.totals)).is_empty() {
-          scenarios.write_file("in.json", marked_listing(unmarked))
+          scenarios.write_file("in.json", file_of(unmarked))
           expect run_command("in.json") == CommandResult { exit_code, stdout, stderr }
         } else {
           expect stderr.starts_with("fair-shares: no new table: the sitting committees can't")
@@ -303,15 +300,15 @@ test "with sitting committees, the exit code and the report agree with the slow 
 
 test "every kind of refusal leaves out direction marks, as the tables do" with scenarios {
   case = each(
-    Case { strengths: [3, 3, 2, 2, 2], sizes: [4, 6], promises: [] },
-    Case { strengths: [2, 1], sizes: [4], promises: [(0, 1, 3)] },
-    Case { strengths: [9, 1], sizes: [8], promises: [], government: [1], required: [0] },
-    Case { strengths: [2, 1], sizes: [4, 4], promises: [(0, 1, 2)], sitting: [0] },
+    Case([3, 3, 2, 2, 2], [4, 6]),
+    Case([2, 1], [4], [(0, 1, 3)]),
+    Case([9, 1], [8], government: [1], required: [0]),
+    Case([2, 1], [4, 4], [(0, 1, 2)], sitting: [0]),
   )
-  with_input(marked_listing(case), () => {
+  with_input(file_of(case), () => {
     plain = run_command("in.json")
-    file = marked_listing(case).replace(`"B"`, `"\u200eB"`).replace(`"C1"`, `"C\u061c1\u200f"`)
-    scenarios.write_file("in.json", file)
+    names = Names { parties: ["A", "\u{200e}B"], committees: ["C\u{61c}1\u{200f}"] }
+    scenarios.write_file("in.json", file_of(case, names))
     expect plain.exit_code == 1 and run_command("in.json") == plain
   })
 }
@@ -333,7 +330,7 @@ test "a broken old module ends with 4, and no table"
       Fs, Disk = FakeDisk.new(),
       Log = FakeLog.new(),
       Stdout, Console = FakeStdout.new() {
-  Fs.files["in.json"] = copy listing([2, 1], [4]).bytes
+  Fs.files["in.json"] = copy file_of(Case([2, 1], [4])).bytes
   Env.arguments = ["in.json"]
   expect main() == 4
   OldModule.raises = true

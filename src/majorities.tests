@@ -1,13 +1,13 @@
 import random
-import ./model
+import ./model { Case }
 import ./obstacle { Obstacle }
-import ./samples { Marks, draw_sitting, governed_terms, marked_terms }
+import ./samples { Marks, draw_sitting, terms_of }
 
 test "the table is the best with the majorities that the slow model keeps" {
   var refused = 0, changed = 0
   for seed in 0..3000 {
     case = model.governed_case(seed)
-    terms = governed_terms(case)
+    terms = terms_of(case)
     closest = rounding.new_table(terms) catch Obstacle(_) { continue }
     allowed = case.finalists(case.fair_tables(terms.totals))
     table = best_table(terms, closest) else {
@@ -37,7 +37,7 @@ test "the table is the best of those that leave the sitting committees alone" {
   for seed in 0..3000 {
     (case, terms) = draw_sitting(marks, seed)
     allowed = case.finalists(case.fair_tables(terms.totals))
-    unmarked = published(marked_terms(model.Case { ..case, sitting: [] }))
+    unmarked = published(terms_of(Case { ..case, sitting: [] }))
     table = published(terms) else {
       expect allowed.is_empty()
       if unmarked is not none { refused += 1 }
@@ -61,7 +61,7 @@ test "marking a committee that's left alone anyway doesn't change the distance" 
     table = published(terms) else continue
     for c, row in table {
       if case.sitting.has(c) or row != terms.old_table[c] { continue }
-      again = published(marked_terms(model.Case { ..case, sitting: case.sitting + [c] }))
+      again = published(terms_of(Case { ..case, sitting: case.sitting + [c] }))
       expect again.map(other => case.score(other, terms.old_table))
         == case.score(table, terms.old_table)
       tried += 1
@@ -78,9 +78,9 @@ test "recording a committee as it was published doesn't change the distance" {
     table = published(terms) else continue
     for c, row in table {
       if case.sitting.has(c) or row == terms.old_table[c] { continue }
-      var later = model.Case { ..case, sitting: case.sitting + [c] }
+      var later = Case { ..case, sitting: case.sitting + [c] }
       later.appointed[c] = row
-      again = published(marked_terms(later))
+      again = published(terms_of(later))
       expect again.map(other => other[c] == row) == true
       expect again.map(other => case.score(other, terms.old_table))
         == case.score(table, terms.old_table)
@@ -94,9 +94,9 @@ test "recording a committee as it was published doesn't change the distance" {
 test "a wanted majority isn't given up for two less important ones" {
   // A and B have 8 places in all, and at least 2 on each committee. A majority on C1 takes two
   // more, and on each of the others one more.
-  case = model.Case { strengths: [1, 1, 1, 1], sizes: [6, 5, 5], promises: [], government: [0, 1] }
+  case = Case([1, 1, 1, 1], [6, 5, 5], government: [0, 1])
   (wanted, kept) = each(([0, 1, 2], [true, false, false]), ([1, 0, 2], [false, true, true]))
-  terms = governed_terms(model.Case { ..case, wanted })
+  terms = terms_of(Case { ..case, wanted })
   table = best_table(terms, rounding.new_table(terms)) else panic("nothing is required")
   expect [0, 1, 2].map(c => case.has_majority(table, c)) == kept
 }
@@ -116,18 +116,18 @@ test "on chambers of a real size, just the majorities that were kept can be requ
 
   var wanted = List.filled_by(sizes.size, c => c)
   rng.shuffle(edit wanted)
-  case = model.Case { strengths, sizes, promises: [], government, wanted }
-  terms = governed_terms(case)
+  case = Case(strengths, sizes, government: government, wanted: wanted)
+  terms = terms_of(case)
   closest = rounding.new_table(terms) catch Obstacle(_) { return }
   table = best_table(terms, closest) else panic("nothing is required")
 
   kept = wanted.filter(c => case.has_majority(table, c))
-  again = best_table(governed_terms(model.Case { ..case, required: kept, wanted: [] }), closest)
+  again = best_table(terms_of(Case { ..case, required: kept, wanted: [] }), closest)
   expect again.map(other => case.score(other, terms.old_table))
     == case.score(table, terms.old_table)
 
   lost = wanted.filter(c => not kept.has(c)).last() else return
-  greedy = governed_terms(model.Case { ..case, required: kept + [lost], wanted: [] })
+  greedy = terms_of(Case { ..case, required: kept + [lost], wanted: [] })
   expect best_table(greedy, closest) is none
   expect conflict(greedy, closest).has(lost)
 }

@@ -4,13 +4,25 @@ import random
 pub data Case {
   strengths: List<Int>,
   sizes: List<Int>,
-  promises: List<(Int, Int, Int)>,
+  promises: List<(Int, Int, Int)>,  // Each has a committee, a party and a number of places.
   government: List<Int> = [],
   required: List<Int> = [],
   wanted: List<Int> = [],
   sitting: List<Int> = [],
   appointed: Map<Int, List<Int>> = Map(),  // The records of those that have one, if they sit.
   old_table: List<List<Int>> = [],         // It's only needed if a committee is sitting.
+}
+
+pub fn Case.new(
+  strengths: [Int],
+  sizes: [Int],
+  promises: [(Int, Int, Int)] = [],
+  government: [Int] = [],
+  required: [Int] = [],
+  wanted: [Int] = [],
+  sitting: [Int] = [],
+) -> Case {
+  Case { strengths, sizes, promises, government, required, wanted, sitting }
 }
 
 // The numbers are small, so that ties and whole shares are common. Most promises ask for a share to

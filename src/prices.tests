@@ -1,9 +1,9 @@
 import ./model { Case }
-import ./samples { governed_terms, terms_of }
+import ./samples { terms_of }
 
 // B's shares are 0.2 and 0.4, and it has one place, so that place belongs on the second committee.
 fn shows(prices: Prices, table: Table) -> Bool {
-  terms = terms_of([4, 1], [1, 2])
+  terms = terms_of(Case([4, 1], [1, 2]))
   rules.check_fair(terms, table) and prices.show_closest(terms, [], table)
 }
 
@@ -15,7 +15,7 @@ test "the right prices vouch for the closest table, and wrong ones don't" {
 }
 
 test "no prices vouch for a table that's further away" {
-  terms = terms_of([4, 1], [1, 2])
+  terms = terms_of(Case([4, 1], [1, 2]))
   further: Table = [[0, 1], [2, 0]]
   expect rules.check_fair(terms, further)
   for party in -9..=9 {
@@ -30,7 +30,7 @@ test "no prices vouch for a table that's further away" {
 
 test "a premium only counts on a majority that has to be kept, and has no place to spare" {
   // The closest table gives B its place on the second committee, but its majority is on the first.
-  terms = governed_terms(Case { strengths: [4, 1], sizes: [1, 2], promises: [], government: [1] })
+  terms = terms_of(Case([4, 1], [1, 2], government: [1]))
   table: Table = [[0, 1], [2, 0]]
   prices = Prices { parties: [0, 2], committees: [3, 1], premiums: [4, 0] }
   expect prices.show_closest(terms, [0], table)
@@ -42,7 +42,7 @@ test "a premium only counts on a majority that has to be kept, and has no place 
   )
 
   // A needs 2 of the 3 places on the second committee, and it's closer if it has just those.
-  ample = governed_terms(Case { strengths: [4, 1], sizes: [1, 3], promises: [], government: [0] })
+  ample = terms_of(Case([4, 1], [1, 3], government: [0]))
   paid = Prices { parties: [0, 6], committees: [3, 7], premiums: [0, 8] }
   expect not paid.show_closest(ample, [1], [[0, 1], [3, 0]])
 }

@@ -1,9 +1,7 @@
-import json
-import ./chamber { Chamber }
-import ./model
+import ./model { Case }
 import ./samples {
-  Marks, Source, awkward_names, draw, draw_sitting, governed_listing, governed_terms, listing,
-  marked_listing, marked_terms, party_name, read_names, terms_of,
+  Marks, Names, Source, awkward_names, draw, draw_sitting, file_of, party_name, read_names,
+  terms_of,
 }
 
 // Returns no lines if there's a new table.
@@ -16,7 +14,7 @@ fn refusal_lines(terms: Terms) -> List<Text> {
 }
 
 test "a promise is above the share rounded up" {
-  expect refusal_lines(terms_of([2, 1], [4], [(0, 1, 3)])) == [
+  expect refusal_lines(terms_of(Case([2, 1], [4], [(0, 1, 3)]))) == [
     "no new table: the promised places can't all be kept",
     "B's share of C1, rounded up, is only 2 places.",
     "It follows from these promises:",
@@ -25,7 +23,7 @@ test "a promise is above the share rounded up" {
 }
 
 test "a committee has promised too much, and a harmless promise isn't blamed" {
-  expect refusal_lines(terms_of([6, 1, 1], [4], [(0, 0, 3), (0, 1, 1), (0, 2, 1)]))[1..] == [
+  expect refusal_lines(terms_of(Case([6, 1, 1], [4], [(0, 0, 3), (0, 1, 1), (0, 2, 1)])))[1..] == [
     "C1 has 4 places, but its promises and its other shares, rounded down, come to 5.",
     "It follows from these promises:",
     "  1 place for B on C1",
@@ -34,7 +32,7 @@ test "a committee has promised too much, and a harmless promise isn't blamed" {
 }
 
 test "a party is promised more than its total" {
-  expect refusal_lines(terms_of([9, 1], [4, 4, 4], [(0, 1, 1), (2, 1, 1)]))[1..] == [
+  expect refusal_lines(terms_of(Case([9, 1], [4, 4, 4], [(0, 1, 1), (2, 1, 1)])))[1..] == [
     "B would hold at least 2 places, against 1 agreed.",
     "It follows from these promises:",
     "  1 place for B on C1",
@@ -43,21 +41,21 @@ test "a party is promised more than its total" {
 }
 
 test "promises to others leave a party no room" {
-  terms = terms_of([1, 1, 1], [1, 1, 2, 2], [(0, 0, 1), (1, 1, 1), (2, 0, 1), (2, 1, 1)])
+  terms = terms_of(Case([1, 1, 1], [1, 1, 2, 2], [(0, 0, 1), (1, 1, 1), (2, 0, 1), (2, 1, 1)]))
   expect refusal_lines(terms)[1] == "C could hold at most 1 place, against 2 agreed."
 }
 
 test "promises aren't blamed for totals that are impossible anyway" {
   promises: List<(Int, Int, Int)> = each([], [(0, 0, 8)])
-  expect refusal_lines(terms_of([10, 4, 4, 3, 3], [8, 12], promises)) == [
+  expect refusal_lines(terms_of(Case([10, 4, 4, 3, 3], [8, 12], promises))) == [
     "no new table: the agreed totals can't be met, even with no promises",
     "D and E together could hold at most 5 places, against 6 agreed.",
   ]
 }
 
 test "a name can't add a line" {
-  text = listing([2, 1], [4], [(0, 1, 3)]).replace(`"B"`, `"B\n\u001b[2J"`)
-  lines = refusal_lines(Terms.ask_old_module(Chamber.read(text)))
+  terms = terms_of(Case([2, 1], [4], [(0, 1, 3)]), Names { parties: ["A", "B\n\u{1b}[2J"] })
+  lines = refusal_lines(terms)
   expect lines[3..] == ["  3 places for B\u{fffd}\u{fffd}[2J on C1"]
 }
 
@@ -65,13 +63,13 @@ test "the promises that are blamed are impossible without the others" {
   var tried = 0
   for seed in 0..2000 {
     case = model.random_case(seed)
-    terms = terms_of(case.strengths, case.sizes, case.promises)
+    terms = terms_of(case)
     _ = rounding.new_table(terms) catch obstacle {
       blamed = obstacle.promises(terms)
       promises = case.promises.filter(((c, p, _)) => blamed.has((c, p)))
-      expect model.Case { ..case, promises }.fair_tables(terms.totals).is_empty()
+      expect Case { ..case, promises }.fair_tables(terms.totals).is_empty()
 
-      is_possible = not model.Case { ..case, promises: [] }.fair_tables(terms.totals).is_empty()
+      is_possible = not Case { ..case, promises: [] }.fair_tables(terms.totals).is_empty()
       expect explain(terms, obstacle).contains("promised places") == is_possible
       tried += 1
     }
@@ -85,7 +83,7 @@ fn in_words(places: Int) -> Text {
 }
 
 // Every true sentence that could be given as the reason, with figures from the slow model.
-fn true_reasons(case: model.Case, totals: [Int]) -> List<Text> {
+fn true_reasons(case: Case, totals: [Int]) -> List<Text> {
   var reasons = List<Text>()
   for c, size in case.sizes {
     var owed = 0
@@ -157,7 +155,7 @@ test "a refusal's names and figures are exact, and follow from just the promises
         expect listed.size > 0 and lines.size == 3 + listed.size
       }
 
-      expect true_reasons(model.Case { ..case, promises: listed }, terms.totals).has(lines[1])
+      expect true_reasons(Case { ..case, promises: listed }, terms.totals).has(lines[1])
       reasons.push(lines[1])
     }
   }
@@ -168,23 +166,21 @@ test "a refusal's names and figures are exact, and follow from just the promises
 }
 
 test "a long list of parties is named with commas" {
-  terms = terms_of([1, 1, 1, 1, 1, 1], [3], [])
+  terms = terms_of(Case([1, 1, 1, 1, 1, 1], [3], []))
   expect names(terms, p => p % 2 == 0) == "A, C and E together"
 }
 
 test "a party with a comma or a quote is quoted, but only among others" {
-  text = listing([1, 1, 1], [3]).replace(`"A"`, `"Left, Green"`).replace(`"C"`, `"The \"Isles\""`)
-  terms = Terms.ask_old_module(Chamber.read(text))
+  parties: List<Text> = ["Left, Green", "B", `The "Isles"`]
+  terms = terms_of(Case([1, 1, 1], [3]), Names { parties })
   expect names(terms, _ => true) == `"Left, Green", B and "The ""Isles""" together`
   expect names(terms, p => p == 0) == "Left, Green"
 }
 
 test "the parties that are named together can be read back" (seed: u64) {
   written = awkward_names(seed)
-  var text = listing(List.filled(written.size, 1), [3])
-  for p, name in written { text = text.replace("\"{party_name(p)}\"", json.quote(name)) }
-
-  list = names(Terms.ask_old_module(Chamber.read(text)), _ => true)
+  terms = terms_of(Case(List.filled(written.size, 1), [3]), Names { parties: written })
+  list = names(terms, _ => true)
   expect read_names(list.trim_suffix(" together").replace(" and ", ", ")) == written
 }
 
@@ -195,7 +191,7 @@ test "the totals are blamed just when giving up every promise wouldn't help" {
   for seed in 0..seeds {
     (case, terms) = draw(source, seed)
     headline = refusal_lines(terms).first()
-    if model.Case { ..case, promises: [] }.fair_tables(terms.totals).is_empty() {
+    if Case { ..case, promises: [] }.fair_tables(terms.totals).is_empty() {
       expect headline == blames_totals
       totals_blamed += 1
     } else if case.fair_tables(terms.totals).is_empty() {
@@ -215,16 +211,8 @@ fn majority_lines(terms: Terms) -> List<Text> {
 
 test "a single majority is refused in the same form, and its name can't add a line" {
   (size, figures) = each((0, "1 of 0 places"), (1, "1 of 1 place"), (8, "5 of 8 places"))
-  case = model.Case {
-    strengths: [9, 1],
-    sizes: [size],
-    promises: [],
-    government: [1],
-    required: [0],
-  }
-
-  text = governed_listing(case).replace(`"C1"`, `"Home\nAffairs"`)
-  expect majority_lines(Terms.ask_old_module(Chamber.read(text))) == [
+  case = Case([9, 1], [size], government: [1], required: [0])
+  expect majority_lines(terms_of(case, Names { committees: ["Home\nAffairs"] })) == [
     "no new table: the required majorities can't all be kept",
     "These can't be had together:",
     "  {figures} on Home\u{fffd}Affairs",
@@ -235,8 +223,8 @@ test "the majorities that are blamed conflict, with none to spare" {
   var several = 0, spared = 0, promises_blamed = 0
   for seed in 0..3000 {
     drawn = model.governed_case(seed)
-    case = model.Case { ..drawn, required: drawn.required + drawn.wanted, wanted: [] }
-    terms = governed_terms(case)
+    case = Case { ..drawn, required: drawn.required + drawn.wanted, wanted: [] }
+    terms = terms_of(case)
     fair = case.fair_tables(terms.totals)
     if fair.is_empty() or not case.having(fair, case.required).is_empty() { continue }
 
@@ -252,7 +240,7 @@ test "the majorities that are blamed conflict, with none to spare" {
       expected.push("  {case.needed(c)} of {in_words(case.sizes[c])} on C{c + 1}")
     }
 
-    unpromised = model.Case { ..case, promises: [] }.fair_tables(terms.totals)
+    unpromised = Case { ..case, promises: [] }.fair_tables(terms.totals)
     if not case.having(unpromised, listed).is_empty() {
       expected.push("These could be had without the promises.")
       promises_blamed += 1
@@ -267,9 +255,8 @@ test "the majorities that are blamed conflict, with none to spare" {
 }
 
 test "a sitting committee breaks a promise, and its name can't add a line" {
-  case = model.Case { strengths: [2, 1], sizes: [4, 4], promises: [(0, 1, 2)], sitting: [0] }
-  text = marked_listing(case).replace(`"C1"`, `"Home\nAffairs"`)
-  expect explain_marked(Terms.ask_old_module(Chamber.read(text))).lines() == [
+  case = Case([2, 1], [4, 4], [(0, 1, 2)], sitting: [0])
+  expect explain_marked(terms_of(case, Names { committees: ["Home\nAffairs"] })).lines() == [
     "no new table: the sitting committees can't all be left alone",
     "Suppose that just these keep their places:",
     "  Home\u{fffd}Affairs",
@@ -280,30 +267,24 @@ test "a sitting committee breaks a promise, and its name can't add a line" {
 }
 
 test "sitting committees that are each fair leave a party no room for its total" {
-  case = model.Case {
-    strengths: [9, 1],
-    sizes: [4, 4, 4, 4, 4],
-    promises: [],
-    sitting: [0, 1, 2, 3],
-  }
-
-  expect explain_marked(marked_terms(case)).lines()[2..]
+  case = Case([9, 1], [4, 4, 4, 4, 4], sitting: [0, 1, 2, 3])
+  expect explain_marked(terms_of(case)).lines()[2..]
     == ["  C1", "  C2", "  C3", "  C4", "A would hold at least 19 places, against 18 agreed."]
 }
 
-fn has_table(case: model.Case, totals: [Int]) -> Bool {
+fn has_table(case: Case, totals: [Int]) -> Bool {
   not case.having(case.fair_tables(totals), case.required).is_empty()
 }
 
 // Checks the lines that say why there's no table with the case's sitting committees.
-fn expect_consequence(case: model.Case, totals: [Int], lines: [Text]) {
+fn expect_consequence(case: Case, totals: [Int], lines: [Text]) {
   fair = case.fair_tables(totals)
   if fair.is_empty() {
     promises = case.promises.filter(((c, p, places)) => {
       lines.has("  {in_words(places)} for {party_name(p)} on C{c + 1}")
     })
 
-    expect true_reasons(model.Case { ..case, promises }, totals).has(lines[0])
+    expect true_reasons(Case { ..case, promises }, totals).has(lines[0])
     expect lines.size == if promises.is_empty() { 1 } else { 2 + promises.size }
     expect promises.is_empty() or lines[1] == "It follows from these promises:"
     return
@@ -320,7 +301,7 @@ fn expect_consequence(case: model.Case, totals: [Int], lines: [Text]) {
     expected.push("  {case.needed(c)} of {in_words(case.sizes[c])} on C{c + 1}")
   }
 
-  if has_table(model.Case { ..case, required, promises: [] }, totals) {
+  if has_table(Case { ..case, required, promises: [] }, totals) {
     expected.push("These could be had without the promises.")
   }
 
@@ -334,16 +315,14 @@ test "the sitting committees that are blamed conflict, with none to spare, for a
   for seed in 0..12_000 {
     (drawn, terms) = draw_sitting(marks, seed)
     totals = terms.totals
-    if has_table(drawn, totals) or not has_table(model.Case { ..drawn, sitting: [] }, totals) {
-      continue
-    }
+    if has_table(drawn, totals) or not has_table(Case { ..drawn, sitting: [] }, totals) { continue }
 
     // If it's no use giving up the promises, the refusal is that of a file without them.
     text = explain_marked(terms)
-    unpromised = model.Case { ..drawn, promises: [] }
+    unpromised = Case { ..drawn, promises: [] }
     case = if has_table(unpromised, totals) { drawn } else { unpromised }
     if case != drawn {
-      expect text == explain_marked(marked_terms(unpromised)) and not text.contains("promise")
+      expect text == explain_marked(terms_of(unpromised)) and not text.contains("promise")
       promises_spared += 1
     }
 
@@ -351,12 +330,12 @@ test "the sitting committees that are blamed conflict, with none to spare, for a
     listed = case.sitting.filter(c => lines.has("  C{c + 1}"))
     expect lines[0] == blames_sitting
     expect lines[2..2 + listed.size] == listed.map(c => "  C{c + 1}")
-    expect not has_table(model.Case { ..case, sitting: listed }, totals)
+    expect not has_table(Case { ..case, sitting: listed }, totals)
     for c in listed {
-      expect has_table(model.Case { ..case, sitting: listed.filter(other => other != c) }, totals)
+      expect has_table(Case { ..case, sitting: listed.filter(other => other != c) }, totals)
     }
 
-    expect_consequence(model.Case { ..case, sitting: listed }, totals, lines[2 + listed.size..])
+    expect_consequence(Case { ..case, sitting: listed }, totals, lines[2 + listed.size..])
     refusals.push(text)
     if listed.size > 1 { several += 1 }
     if listed.size < case.sitting.size { spared += 1 }
@@ -369,9 +348,9 @@ test "the sitting committees that are blamed conflict, with none to spare, for a
 }
 
 // The same remainders, with every share a thousand times its party's strength larger.
-fn enlarged(case: model.Case) -> model.Case {
+fn enlarged(case: Case) -> Case {
   more = case.strengths.map(strength => 1000 * strength)
-  var larger = model.Case {
+  var larger = Case {
     ..case,
     sizes: case.sizes.map(size => size + more.sum()),
     promises: case.promises.map(((c, p, places)) => (c, p, places + more[p])),
@@ -396,7 +375,7 @@ test "every figure in a refusal is plain digits, and only 1 is singular, at any 
   for seed in 0..1500 {
     (small, _) = draw_sitting(:recorded, seed)
     for case in [small, enlarged(small)] {
-      terms = marked_terms(case)
+      terms = terms_of(case)
       if is_published(terms) { continue }
       for line in explain_marked(terms).lines() {
         words = line.words().map(word => word.trim_chars(punctuation))

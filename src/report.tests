@@ -1,11 +1,8 @@
-import json
 import ./model { Case }
-import ./samples {
-  awkward_names, governed_listing, governed_terms, listing, marked_listing, read_names, terms_of,
-}
+import ./samples { Names, awkward_names, file_of, read_names, terms_of }
 
 test "the shares are shown to three decimal places" {
-  expect shares_section(terms_of([2, 1], [3, 4])) == """
+  expect shares_section(terms_of(Case([2, 1], [3, 4]))) == """
     Exact shares      A      B  All
     C1            2.000  1.000    3
     C2            2.667  1.333    4
@@ -16,7 +13,7 @@ test "the shares are shown to three decimal places" {
 }
 
 test "a table has its totals and distances, and its faults are marked" {
-  terms = terms_of([9, 1], [4, 4, 4, 4, 4], [(0, 1, 1), (1, 0, 4), (4, 0, 3)])
+  terms = terms_of(Case([9, 1], [4, 4, 4, 4, 4], [(0, 1, 1), (1, 0, 4), (4, 0, 3)]))
   expect table_section(terms, "Old table", terms.old_table) == """
     Old table      A      B    All
     C1             4     !0      4
@@ -33,28 +30,26 @@ test "a table has its totals and distances, and its faults are marked" {
 }
 
 test "the largest distance that the limits allow is exact" {
-  terms = terms_of([1_000_000_000_000, 0], [1_000_000])
+  terms = terms_of(Case([1_000_000_000_000, 0], [1_000_000]))
   expect distance_line(terms, [[0, 1_000_000]])
     == ["Distance", "1000000.000", "1000000.000", "2000000.000"]
 }
 
 test "a table that hasn't changed has no exchanges" {
-  terms = terms_of([2, 1], [3, 4])
+  terms = terms_of(Case([2, 1], [3, 4]))
   expect comparison(terms, terms.old_table, terms.old_table)
     .ends_with("\n\nNo exchanges: the tables are the same.\n")
 }
 
 test "half a thousandth is rounded up, and anything less is rounded down" {
-  expect in_places(terms_of([1, 1999], [1]), 1) == "0.001"
-  expect in_places(terms_of([1, 2000], [1]), 1) == "0.000"
-  expect in_places(terms_of([1, 1999], [1]), 1999) == "1.000"
+  expect in_places(terms_of(Case([1, 1999], [1])), 1) == "0.001"
+  expect in_places(terms_of(Case([1, 2000], [1])), 1) == "0.000"
+  expect in_places(terms_of(Case([1, 1999], [1])), 1999) == "1.000"
 }
 
 test "wide names keep the columns in line, and a name can't add a line" {
-  text = listing([2, 1], [4, 4], [(0, 1, 2)])
-    .replace(`"A"`, `"自由民主党"`)
-    .replace(`"C1"`, `"Home\nAffairs"`)
-  terms = Terms.ask_old_module(Chamber.read(text))
+  names = Names { parties: ["自由民主党"], committees: ["Home\nAffairs"] }
+  terms = terms_of(Case([2, 1], [4, 4], [(0, 1, 2)]), names)
   table: Table = [[2, 2], [3, 1]]
   expect comparison(terms, table, table).ends_with("""
     New table     自由民主党      B    All
@@ -72,13 +67,13 @@ test "wide names keep the columns in line, and a name can't add a line" {
 
 test "a sitting committee's name is spelled as in the tables" {
   (written, shown) = each(
-    (`Home\nAffairs`, "Home\u{fffd}Affairs"),
-    (`Home\u202eAffairs`, "Home\u{fffd}Affairs"),
-    (`Home\u200fAffairs`, "HomeAffairs"),
+    ("Home\nAffairs", "Home\u{fffd}Affairs"),
+    ("Home\u{202e}Affairs", "Home\u{fffd}Affairs"),
+    ("Home\u{200f}Affairs", "HomeAffairs"),
     (" hOME, 内務 ", " hOME, 内務 "),
   )
-  case = Case { strengths: [1], sizes: [3, 3, 3], promises: [], sitting: [0, 2] }
-  terms = Terms.ask_old_module(Chamber.read(marked_listing(case).replace("C3", written)))
+  case = Case([1], [3, 3, 3], sitting: [0, 2])
+  terms = terms_of(case, Names { committees: ["C1", "C2", written] })
   lines = comparison(terms, terms.old_table, terms.old_table).lines()
   expect lines.count(line => line.starts_with("{shown}  ")) == 3
   expect lines[lines.size - 4].starts_with("Distance")
@@ -89,15 +84,13 @@ test "a sitting committee's name is spelled as in the tables" {
 test "the sitting committees can be read back from their line" (seed: u64) {
   written = awkward_names(seed)
   sitting = List.filled_by(written.size, c => c)
-  var text = marked_listing(Case { strengths: [1], sizes: sitting, promises: [], sitting })
-  for c, name in written { text = text.replace("\"C{c + 1}\"", json.quote(name)) }
-
-  line = sitting_line(Chamber.read(text))
+  terms = terms_of(Case([1], sitting, sitting: sitting), Names { committees: written })
+  line = sitting_line(terms.chamber)
   expect read_names(line.trim_prefix("Already sitting: ").trim_suffix("\n")) == written
 }
 
 test "a chamber with no committees has a report" {
-  expect comparison(terms_of([1], []), [], []).starts_with("""
+  expect comparison(terms_of(Case([1], [])), [], []).starts_with("""
     Exact shares      A  All
     Total         0.000    0
     Agreed total      0    0
@@ -110,7 +103,7 @@ test "a chamber with no committees has a report" {
 }
 
 test "a government with no committees has a section" {
-  terms = governed_terms(Case { strengths: [1], sizes: [], promises: [], government: [0] })
+  terms = terms_of(Case([1], [], government: [0]))
   expect ending(terms, [], []) == """
 
     Government  Needed  Old  New  Asked  Majority
@@ -120,8 +113,8 @@ test "a government with no committees has a section" {
 }
 
 test "a name can't add a line to the government's section" {
-  case = Case { strengths: [1], sizes: [3], promises: [], government: [0] }
-  terms = Terms.ask_old_module(Chamber.read(governed_listing(case).replace("C1", `Home\nAffairs`)))
+  case = Case([1], [3], government: [0])
+  terms = terms_of(case, Names { committees: ["Home\nAffairs"] })
   expect ending(terms, [[3]], [[3]]).lines()[2]
     == "Home\u{fffd}Affairs       2    3    3  -      yes"
 }

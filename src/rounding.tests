@@ -1,33 +1,33 @@
 import random
 import ./obstacle { Obstacle }
-import ./samples { Source, draw, governed_terms, terms_of }
-import ./model
+import ./samples { Source, draw, terms_of }
+import ./model { Case }
 
 test "a small party's places are spread out, and not patched into the last committee" {
-  table = new_table(terms_of([9, 1], [4, 4, 4, 4, 4]))
+  table = new_table(terms_of(Case([9, 1], [4, 4, 4, 4, 4])))
   expect table.map(row => row[1]).sorted() == [0, 0, 0, 1, 1]
   expect table[4] == [3, 1]  // It keeps one of the places that it had.
 }
 
 test "a promise decides where a place goes" {
-  expect new_table(terms_of([9, 1], [4, 4, 4, 4, 4], [(1, 1, 1), (2, 1, 1)]))
+  expect new_table(terms_of(Case([9, 1], [4, 4, 4, 4, 4], [(1, 1, 1), (2, 1, 1)])))
     == [[4, 0], [3, 1], [3, 1], [4, 0], [4, 0]]
 }
 
 test "an old table that can't be bettered is kept" {
-  terms = terms_of([1, 1, 1], [4, 4, 1])
-  expect new_table(terms_of([1, 1], [3, 3])) == [[2, 1], [1, 2]]
+  terms = terms_of(Case([1, 1, 1], [4, 4, 1]))
+  expect new_table(terms_of(Case([1, 1], [3, 3]))) == [[2, 1], [1, 2]]
   expect new_table(terms) == terms.old_table
 }
 
 test "one party, no committees, no places and no strength are all allowed" {
-  expect new_table(terms_of([7], [3, 0])) == [[3], [0]]
-  expect new_table(terms_of([1, 2], [])) == []
-  expect new_table(terms_of([0, 2], [5])) == [[0, 5]]
+  expect new_table(terms_of(Case([7], [3, 0]))) == [[3], [0]]
+  expect new_table(terms_of(Case([1, 2], []))) == []
+  expect new_table(terms_of(Case([0, 2], [5]))) == [[0, 5]]
 }
 
 test "the largest numbers are exact" {
-  terms = terms_of([499_999_999_999, 500_000_000_001], [499_999, 500_001])
+  terms = terms_of(Case([499_999_999_999, 500_000_000_001], [499_999, 500_001]))
   expect new_table(terms) == [[250_000, 249_999], [250_000, 250_001]]
 }
 
@@ -60,7 +60,7 @@ test "the search ends with a checked answer on chambers of a real size" (seed: u
   for _ in 0..2 + rng.below(15) { strengths.push(1 + rng.below(strongest)) }
   for _ in 0..10 + rng.below(50) { sizes.push(rng.below(30)) }
 
-  terms = terms_of(strengths, sizes)
+  terms = terms_of(Case(strengths, sizes))
   table = new_table(terms) catch Obstacle(_) { return }
 
   // Promising places from a fair table can't make it impossible, or make another one closer.
@@ -71,14 +71,14 @@ test "the search ends with a checked answer on chambers of a real size" (seed: u
     }
   }
 
-  case = model.Case { strengths, sizes, promises }
-  again = new_table(terms_of(strengths, sizes, promises))
+  case = Case(strengths, sizes, promises)
+  again = new_table(terms_of(case))
   expect case.score(again, terms.old_table) == case.score(table, terms.old_table)
 
   // Promises to round up are often too many, and then the obstacle has to pass its check.
   greedy = promises.map(((c, p, _)) => (c, p, terms.rounded_up(c, p)))
   _ = new_table(
-    terms_of(strengths, sizes, greedy.filter(_ => rng.below(3) == 0))
+    terms_of(Case(strengths, sizes, greedy.filter(_ => rng.below(3) == 0)))
   ) catch Obstacle(_) {}
 }
 
@@ -86,7 +86,7 @@ test "a table with majorities is the best that has them, and is only refused if 
   var refused = 0, changed = 0
   for seed in 0..3000 {
     case = model.governed_case(seed)
-    terms = governed_terms(case)
+    terms = terms_of(case)
     closest = new_table(terms) catch Obstacle(_) { continue }
     fair = case.fair_tables(terms.totals)
     asked = case.required + case.wanted

@@ -1,4 +1,5 @@
 // Builds chambers for tests. The parties are A, B, C and so on, and the committees C1, C2, C3.
+import json { Json }
 import random
 import ./chamber { Chamber }
 import ./model { Case }
@@ -7,45 +8,67 @@ import ./terms { Terms }
 
 pub fn party_name(party: Int) -> Text { "{Char(u8(65 + party))}" }
 
-// Each promise is a committee's position, a party's position and a number of places.
-pub fn listing(strengths: [Int], sizes: [Int], promises: [(Int, Int, Int)] = []) -> Text {
-  var parties = List<Text>(), committees = List<Text>()
-  for p, strength in strengths {
-    parties.push("\{\"name\": \"{party_name(p)}\", \"strength\": {strength}}")
-  }
+// Other names for the first few parties and committees.
+pub data Names { parties: List<Text> = [], committees: List<Text> = [] }
 
-  for c, size in sizes {
-    committees.push("\{\"name\": \"C{c + 1}\", \"size\": {size}}")
-  }
+fn Names.party(self, p: Int) -> Text { @parties.get(p) else party_name(p) }
+fn Names.committee(self, c: Int) -> Text { @committees.get(c) else "C{c + 1}" }
 
-  promised = promises.map(((c, p, places)) => {
-    "\{\"committee\": \"C{c + 1}\", \"party\": \"{party_name(p)}\", \"places\": {places}}"
+// The file's form is written out again here, so that a slip in the reader's types is noticed.
+data FileParty { name: Text, strength: Int }
+data FileCommittee { name: Text, size: Int, sitting: Bool?, appointed: Map<Text, Int>? }
+data FilePromise { committee: Text, party: Text, places: Int }
+data FileGovernment { parties: List<Text>, required: List<Text>, wanted: List<Text> }
+
+data File is Json {
+  parties: List<FileParty>,
+  committees: List<FileCommittee>,
+  promises: List<FilePromise>,
+  government: FileGovernment?,
+}
+
+pub fn file_of(case: Case, names: Names = Names {}) -> Text {
+  parties = List.filled_by(case.strengths.size, p => FileParty {
+    name: names.party(p),
+    strength: case.strengths[p],
   })
 
-  """
-    \{"parties": [{parties.join(", ")}],
-     "committees": [{committees.join(", ")}],
-     "promises": [{promised.join(", ")}]}
-    """
+  committees = List.filled_by(case.sizes.size, c => file_committee(case, names, c))
+  promises = case.promises.map(((c, p, places)) => {
+    FilePromise { committee: names.committee(c), party: names.party(p), places }
+  })
+
+  json.encode(File { parties, committees, promises, government: file_government(case, names) })
 }
 
-fn quoted(names: [Text]) -> Text { names.map(name => "\"{name}\"").join(", ") }
+// A record has its parties in reverse order, and leaves out those with no places.
+fn file_committee(case: Case, names: Names, c: Int) -> FileCommittee {
+  name = names.committee(c)
+  size = case.sizes[c]
+  if not case.sitting.has(c) {
+    return FileCommittee { name, size, sitting: none, appointed: none }
+  }
 
-pub fn governed_listing(case: Case) -> Text {
-  parties = quoted(case.government.map(p => party_name(p)))
-  required = quoted(case.required.map(c => "C{c + 1}"))
-  wanted = quoted(case.wanted.map(c => "C{c + 1}"))
-  listing(case.strengths, case.sizes, case.promises).trim_suffix("}")
-    + ", \"government\": \{\"parties\": [{parties}], \"required\": [{required}], \"wanted\": [{wanted}]}}"
+  appointed = case.appointed.get(c).map(row => {
+    parties = List.filled_by(row.size, p => p).filter(p => row[p] > 0).reversed()
+    Map.of(parties, p => (names.party(p), row[p]))
+  })
+
+  FileCommittee { name, size, sitting: true, appointed }
 }
 
-pub fn governed_terms(case: Case) -> Terms {
-  Terms.ask_old_module(Chamber.read(governed_listing(case)))
+fn file_government(case: Case, names: Names) -> FileGovernment? {
+  if case.government.is_empty() { return none }
+  FileGovernment {
+    parties: case.government.map(p => names.party(p)),
+    required: case.required.map(c => names.committee(c)),
+    wanted: case.wanted.map(c => names.committee(c)),
+  }
 }
 
 // The figures come from the real Python module.
-pub fn terms_of(strengths: [Int], sizes: [Int], promises: [(Int, Int, Int)] = []) -> Terms {
-  Terms.ask_old_module(Chamber.read(listing(strengths, sizes, promises)))
+pub fn terms_of(case: Case, names: Names = Names {}) -> Terms {
+  Terms.ask_old_module(Chamber.read(file_of(case, names)))
 }
 
 // Where a drawn chamber comes from, and who agrees its totals.
@@ -53,9 +76,7 @@ pub type Source = ordinary | unlucky | careless_module
 
 pub fn draw(source: Source, seed: Int) -> (Case, Terms) {
   case = if source is :unlucky { model.unlucky_case(seed) } else { model.random_case(seed) }
-  if source is not :careless_module {
-    return (case, terms_of(case.strengths, case.sizes, case.promises))
-  }
+  if source is not :careless_module { return (case, terms_of(case)) }
 
   table = case.careless_table(seed)
   figures = Figures {
@@ -64,34 +85,7 @@ pub fn draw(source: Source, seed: Int) -> (Case, Terms) {
     table,
   }
 
-  (case, Terms.check(Chamber.read(listing(case.strengths, case.sizes, case.promises)), figures))
-}
-
-// The file for any case, with or without a government or sitting committees.
-pub fn marked_listing(case: Case) -> Text {
-  var text = if case.government.is_empty() {
-    listing(case.strengths, case.sizes, case.promises)
-  } else {
-    governed_listing(case)
-  }
-
-  for c in case.sitting {
-    name = "\"name\": \"C{c + 1}\""
-    record = case.appointed.get(c).map(row => ", \"appointed\": {record_of(row)}") else ""
-    text = text.replace(name, "{name}, \"sitting\": true{record}")
-  }
-
-  text
-}
-
-// The parties are in reverse order, and those with no places are left out.
-fn record_of(row: [Int]) -> Text {
-  parties = List.filled_by(row.size, p => p).filter(p => row[p] > 0).reversed()
-  "\{" + parties.map(p => "\"{party_name(p)}\": {row[p]}").join(", ") + "}"
-}
-
-pub fn marked_terms(case: Case) -> Terms {
-  Terms.ask_old_module(Chamber.read(marked_listing(case)))
+  (case, Terms.check(Chamber.read(file_of(case)), figures))
 }
 
 // Whether the sitting committees all have bare marks, or most have a record of their places.
@@ -110,7 +104,7 @@ pub fn draw_sitting(marks: Marks, seed: Int) -> (Case, Terms) {
     case.appointed = draw_records(case, edit rng)
   }
 
-  terms = marked_terms(case)
+  terms = terms_of(case)
   (Case { ..case, old_table: terms.old_table }, terms)
 }
 

@@ -1,13 +1,14 @@
-import ./samples { listing, terms_of }
+import ./model { Case }
+import ./samples { file_of, terms_of }
 
 fn check_changed(change: fn(edit Figures)) -> Terms {
   var figures = OldModule.calculate([2, 1], [3, 4])
   change(edit figures)
-  Terms.check(Chamber.read(listing([2, 1], [3, 4])), figures)
+  Terms.check(Chamber.read(file_of(Case([2, 1], [3, 4]))), figures)
 }
 
 test "the old module's figures are kept" {
-  terms = terms_of([2, 1], [3, 4])
+  terms = terms_of(Case([2, 1], [3, 4]))
   expect terms.shares == [[6, 3], [8, 4]]
   expect terms.totals == [5, 2] and terms.old_table == [[2, 1], [3, 1]]
 }
@@ -33,8 +34,8 @@ test "the old module's figures always pass" (first: u8, others: [u8; 4], small_s
   strengths = [Int(first) + 1] + others.map(strength => Int(strength))
   sizes = small_sizes.map(size => Int(size))
   if sizes.sum() > 1_000_000 {
-    expect terms_of(strengths, sizes) fails chamber.Mistake.too_many_places
+    expect terms_of(Case(strengths, sizes)) fails chamber.Mistake.too_many_places
   } else {
-    expect terms_of(strengths, sizes).totals.sum() == sizes.sum()
+    expect terms_of(Case(strengths, sizes)).totals.sum() == sizes.sum()
   }
 }
