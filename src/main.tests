@@ -157,9 +157,7 @@ test "the exit code and every printed word agree with the slow model" with scena
       printed = words_in(stdout)
       expect exit_code == 0 and stderr == "" and printed.size == 4
       table = after_exchanges(agreed.old_table, agreed.totals, printed[3])
-      expect fair.has(table)
-      expect case.score(table, agreed.old_table)
-        == fair.map(other => case.score(other, agreed.old_table)).min()
+      case.expect_best(table, fair, agreed.old_table)
 
       expected = [
         expected_shares(case, agreed.totals),
@@ -222,9 +220,7 @@ test "with a government, the exit code and the report agree with the slow model"
       printed = words_in(stdout)
       expect exit_code == 0 and stderr == "" and printed.size == 5
       table = after_exchanges(agreed.old_table, agreed.totals, printed[3])
-      expect finalists.has(table)
-      expect case.score(table, agreed.old_table)
-        == finalists.map(other => case.score(other, agreed.old_table)).min()
+      case.expect_best(table, finalists, agreed.old_table)
       expect [printed[2]] == words_in(expected_table(case, "New table", table))
       expect [printed[4]] == words_in(expected_government(case, fair, agreed.old_table, table))
     },
@@ -265,9 +261,7 @@ test "with sitting committees, the exit code and the report agree with the slow 
       printed = words_in(stdout)
       expect exit_code == 0 and stderr == ""
       table = after_exchanges(agreed.old_table, agreed.totals, printed[3])
-      expect finalists.has(table)
-      expect case.score(table, agreed.old_table)
-        == finalists.map(other => case.score(other, agreed.old_table)).min()
+      case.expect_best(table, finalists, agreed.old_table)
 
       names = case.sitting.map(c => "C{c + 1}")
       for c in case.sitting {

@@ -1,7 +1,7 @@
 import random
 import ./model { Case }
 import ./obstacle { Obstacle }
-import ./samples { Marks, draw_sitting, terms_of }
+import ./samples { Marks, draw_sitting, published, terms_of }
 
 test "the table is the best with the majorities that the slow model keeps" {
   var refused = 0, changed = 0
@@ -16,19 +16,11 @@ test "the table is the best with the majorities that the slow model keeps" {
       continue
     }
 
-    expect allowed.has(table)
-    expect case.score(table, terms.old_table)
-      == allowed.map(other => case.score(other, terms.old_table)).min()
+    case.expect_best(table, allowed, terms.old_table)
     if allowed.has(closest) { expect table == closest } else { changed += 1 }
   }
 
   expect refused > 100 and changed > 100
-}
-
-// The table that would be published, if any.
-fn published(terms: Terms) -> Table? {
-  closest = rounding.new_table(terms) catch Obstacle(_) { return none }
-  best_table(terms, closest)
 }
 
 test "the table is the best of those that leave the sitting committees alone" {
@@ -44,9 +36,8 @@ test "the table is the best of those that leave the sitting committees alone" {
       continue
     }
 
-    expect allowed.has(table) and case.sitting.all(c => table[c] == case.kept(c))
-    expect case.score(table, terms.old_table)
-      == allowed.map(other => case.score(other, terms.old_table)).min()
+    case.expect_best(table, allowed, terms.old_table)
+    expect case.sitting.all(c => table[c] == case.kept(c))
     if unmarked != table { changed += 1 }
   }
 

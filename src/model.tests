@@ -201,6 +201,17 @@ pub fn Case.score(self, table: [List<Int>], old_table: [List<Int>]) -> (Int, Int
   (distance, changes)
 }
 
+// The table is one of the candidates, and none of them has a better score.
+pub fn Case.expect_best(
+  self,
+  table: List<List<Int>>,
+  candidates: [List<List<Int>>],
+  old_table: [List<Int>],
+) {
+  expect candidates.has(table)
+  expect @score(table, old_table) == candidates.map(other => @score(other, old_table)).min()
+}
+
 pub fn Case.has_majority(self, table: [List<Int>], c: Int) -> Bool {
   2 * @government.sum(p => table[c][p]) > @sizes[c]
 }
@@ -214,6 +225,11 @@ pub fn Case.needed(self, c: Int) -> Int {
 // Those of the tables that have a majority on each of these committees.
 pub fn Case.having(self, tables: [List<List<Int>>], committees: [Int]) -> List<List<List<Int>>> {
   tables.filter(table => committees.all(c => @has_majority(table, c)))
+}
+
+// Some fair table has the required majorities.
+pub fn Case.has_table(self, totals: [Int]) -> Bool {
+  not @having(@fair_tables(totals), @required).is_empty()
 }
 
 // The fair tables that closeness has to choose among.

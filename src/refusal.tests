@@ -1,7 +1,7 @@
 import ./model { Case }
 import ./samples {
-  Marks, Names, Source, awkward_names, draw, draw_sitting, file_of, party_name, read_names,
-  terms_of,
+  Marks, Names, Source, awkward_names, draw, draw_sitting, file_of, party_name, published,
+  read_names, terms_of,
 }
 
 // Returns no lines if there's a new table.
@@ -136,6 +136,19 @@ fn true_reasons(case: Case, totals: [Int]) -> List<Text> {
   reasons
 }
 
+// Checks that the lines give a true reason, which follows from just the promises that they go on to
+// list. Returns those promises.
+fn expect_obstacle(case: Case, totals: [Int], lines: [Text]) -> List<(Int, Int, Int)> {
+  promises = case.promises.filter(((c, p, places)) => {
+    lines.has("  {in_words(places)} for {party_name(p)} on C{c + 1}")
+  })
+
+  expect true_reasons(Case { ..case, promises }, totals).has(lines[0])
+  expect lines.size == if promises.is_empty() { 1 } else { 2 + promises.size }
+  expect promises.is_empty() or lines[1] == "It follows from these promises:"
+  promises
+}
+
 test "a refusal's names and figures are exact, and follow from just the promises that it lists" {
   var reasons = List<Text>()
   for source in Source.all {
@@ -144,18 +157,8 @@ test "a refusal's names and figures are exact, and follow from just the promises
       lines = refusal_lines(terms)
       if lines.is_empty() { continue }
 
-      listed = case.promises.filter(((c, p, places)) => {
-        lines.has("  {in_words(places)} for {party_name(p)} on C{c + 1}")
-      })
-
-      if lines[0] == blames_totals {
-        expect lines.size == 2
-      } else {
-        expect lines[2] == "It follows from these promises:"
-        expect listed.size > 0 and lines.size == 3 + listed.size
-      }
-
-      expect true_reasons(Case { ..case, promises: listed }, terms.totals).has(lines[1])
+      listed = expect_obstacle(case, terms.totals, lines[1..])
+      expect listed.is_empty() == (lines[0] == blames_totals)
       reasons.push(lines[1])
     }
   }
@@ -219,6 +222,26 @@ test "a single majority is refused in the same form, and its name can't add a li
   ]
 }
 
+// Checks that the lines list required majorities that conflict, with none to spare, and returns
+// their committees.
+fn expect_majorities(case: Case, totals: [Int], lines: [Text]) -> List<Int> {
+  fair = case.fair_tables(totals)
+  required = case.required.sorted().filter(c => lines.any(line => line.ends_with(" C{c + 1}")))
+  expect case.having(fair, required).is_empty()
+  var expected: List<Text> = ["These can't be had together:"]
+  for c in required {
+    expect not case.having(fair, required.filter(other => other != c)).is_empty()
+    expected.push("  {case.needed(c)} of {in_words(case.sizes[c])} on C{c + 1}")
+  }
+
+  if Case { ..case, required, promises: [] }.has_table(totals) {
+    expected.push("These could be had without the promises.")
+  }
+
+  expect lines == expected
+  required
+}
+
 test "the majorities that are blamed conflict, with none to spare" {
   var several = 0, spared = 0, promises_blamed = 0
   for seed in 0..3000 {
@@ -229,24 +252,9 @@ test "the majorities that are blamed conflict, with none to spare" {
     if fair.is_empty() or not case.having(fair, case.required).is_empty() { continue }
 
     lines = majority_lines(terms)
-    listed = case.required.sorted().filter(c => lines.any(line => line.ends_with(" C{c + 1}")))
-    expect case.having(fair, listed).is_empty()
-    for c in listed {
-      expect not case.having(fair, listed.filter(other => other != c)).is_empty()
-    }
-
-    var expected: List<Text> = [blames_majorities, "These can't be had together:"]
-    for c in listed {
-      expected.push("  {case.needed(c)} of {in_words(case.sizes[c])} on C{c + 1}")
-    }
-
-    unpromised = Case { ..case, promises: [] }.fair_tables(terms.totals)
-    if not case.having(unpromised, listed).is_empty() {
-      expected.push("These could be had without the promises.")
-      promises_blamed += 1
-    }
-
-    expect lines == expected
+    expect lines[0] == blames_majorities
+    listed = expect_majorities(case, terms.totals, lines[1..])
+    if lines.has("These could be had without the promises.") { promises_blamed += 1 }
     if listed.size > 1 { several += 1 }
     if listed.size < case.required.size { spared += 1 }
   }
@@ -272,40 +280,14 @@ test "sitting committees that are each fair leave a party no room for its total"
     == ["  C1", "  C2", "  C3", "  C4", "A would hold at least 19 places, against 18 agreed."]
 }
 
-fn has_table(case: Case, totals: [Int]) -> Bool {
-  not case.having(case.fair_tables(totals), case.required).is_empty()
-}
-
 // Checks the lines that say why there's no table with the case's sitting committees.
 fn expect_consequence(case: Case, totals: [Int], lines: [Text]) {
-  fair = case.fair_tables(totals)
-  if fair.is_empty() {
-    promises = case.promises.filter(((c, p, places)) => {
-      lines.has("  {in_words(places)} for {party_name(p)} on C{c + 1}")
-    })
-
-    expect true_reasons(Case { ..case, promises }, totals).has(lines[0])
-    expect lines.size == if promises.is_empty() { 1 } else { 2 + promises.size }
-    expect promises.is_empty() or lines[1] == "It follows from these promises:"
-    return
+  if case.fair_tables(totals).is_empty() {
+    _ = expect_obstacle(case, totals, lines)
+  } else {
+    expect lines[0] == "Then the required majorities can't all be kept."
+    _ = expect_majorities(case, totals, lines[1..])
   }
-
-  required = case.required.sorted().filter(c => lines.any(line => line.ends_with(" C{c + 1}")))
-  expect case.having(fair, required).is_empty()
-  var expected: List<Text> = [
-    "Then the required majorities can't all be kept.",
-    "These can't be had together:",
-  ]
-  for c in required {
-    expect not case.having(fair, required.filter(other => other != c)).is_empty()
-    expected.push("  {case.needed(c)} of {in_words(case.sizes[c])} on C{c + 1}")
-  }
-
-  if has_table(Case { ..case, required, promises: [] }, totals) {
-    expected.push("These could be had without the promises.")
-  }
-
-  expect lines == expected
 }
 
 test "the sitting committees that are blamed conflict, with none to spare, for a true reason" {
@@ -315,12 +297,12 @@ test "the sitting committees that are blamed conflict, with none to spare, for a
   for seed in 0..12_000 {
     (drawn, terms) = draw_sitting(marks, seed)
     totals = terms.totals
-    if has_table(drawn, totals) or not has_table(Case { ..drawn, sitting: [] }, totals) { continue }
+    if drawn.has_table(totals) or not Case { ..drawn, sitting: [] }.has_table(totals) { continue }
 
     // If it's no use giving up the promises, the refusal is that of a file without them.
     text = explain_marked(terms)
     unpromised = Case { ..drawn, promises: [] }
-    case = if has_table(unpromised, totals) { drawn } else { unpromised }
+    case = if unpromised.has_table(totals) { drawn } else { unpromised }
     if case != drawn {
       expect text == explain_marked(terms_of(unpromised)) and not text.contains("promise")
       promises_spared += 1
@@ -330,9 +312,9 @@ test "the sitting committees that are blamed conflict, with none to spare, for a
     listed = case.sitting.filter(c => lines.has("  C{c + 1}"))
     expect lines[0] == blames_sitting
     expect lines[2..2 + listed.size] == listed.map(c => "  C{c + 1}")
-    expect not has_table(Case { ..case, sitting: listed }, totals)
+    expect not Case { ..case, sitting: listed }.has_table(totals)
     for c in listed {
-      expect has_table(Case { ..case, sitting: listed.filter(other => other != c) }, totals)
+      expect Case { ..case, sitting: listed.filter(other => other != c) }.has_table(totals)
     }
 
     expect_consequence(Case { ..case, sitting: listed }, totals, lines[2 + listed.size..])
@@ -363,11 +345,6 @@ fn enlarged(case: Case) -> Case {
   larger
 }
 
-fn is_published(terms: Terms) -> Bool {
-  closest = rounding.new_table(terms) catch Obstacle(_) { return false }
-  majorities.best_table(terms, closest) is not none
-}
-
 const punctuation = ascii_set(",.")
 
 test "every figure in a refusal is plain digits, and only 1 is singular, at any size" {
@@ -376,7 +353,7 @@ test "every figure in a refusal is plain digits, and only 1 is singular, at any 
     (small, _) = draw_sitting(:recorded, seed)
     for case in [small, enlarged(small)] {
       terms = terms_of(case)
-      if is_published(terms) { continue }
+      if published(terms) is not none { continue }
       for line in explain_marked(terms).lines() {
         words = line.words().map(word => word.trim_chars(punctuation))
         for at, word in words {

@@ -44,9 +44,7 @@ test "the table is the best of all the fair tables, and is only refused if there
     }
 
     table = new_table(terms)
-    expect fair.has(table)
-    expect case.score(table, terms.old_table)
-      == fair.map(other => case.score(other, terms.old_table)).min()
+    case.expect_best(table, fair, terms.old_table)
     if table != terms.old_table { changed += 1 }
   }
 
@@ -98,9 +96,7 @@ test "a table with majorities is the best that has them, and is only refused if 
         continue
       }
 
-      expect having.has(table)
-      expect case.score(table, terms.old_table)
-        == having.map(other => case.score(other, terms.old_table)).min()
+      case.expect_best(table, having, terms.old_table)
       if having.has(closest) { expect table == closest } else { changed += 1 }
     }
   }
