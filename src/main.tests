@@ -3,7 +3,8 @@ import system { FakeDisk, FakeEnv, FakeLog, FakeStdout }
 import server/scenarios { CommandResult, run_command }
 import ./old_module { OldModule }
 import ./model { Case }
-import ./samples { Marks, Names, Source, draw, draw_sitting, file_of, party_name, terms_of }
+import ./report_model { expect_report }
+import ./samples { Marks, Names, Source, draw, draw_sitting, file_of, terms_of }
 
 // Runs a test's commands on a machine that has this text in the file in.json.
 fn with_input(text: Str, scene: fn()) {
@@ -22,14 +23,13 @@ test "each saved case has its exit code, and prints just its text" with scenario
   exit_code = code.to_int() else panic("{path} has no code")
   chamber = case_file("{name}.json") else panic("{path} has no chamber")
   text = case_file(path) else panic("{path} is listed")
-  with_input(chamber, () => {
-    expect run_command("in.json")
-      == if exit_code == 0 {
-        CommandResult { stdout: text }
-      } else {
-        CommandResult { exit_code, stderr: text }
-      }
-  })
+  expected = if exit_code == 0 {
+    CommandResult { stdout: text }
+  } else {
+    CommandResult { exit_code, stderr: text }
+  }
+
+  with_input(chamber, () => { expect run_command("in.json") == expected })
 }
 
 test "each saved chamber has one text" {
@@ -62,236 +62,6 @@ test "a mark that isn't true or false is refused with 2, and the field is named"
   })
 }
 
-// The words on each line of each section.
-fn words_in(output: Str) -> List<List<List<Text>>> {
-  output.split_text("\n\n").map(section => {
-    section.lines().map(line => line.words().map(word => "{word}"))
-  })
-}
-
-fn as_places(case: Case, amount: Int) -> Text {
-  thousandths = (10_000 * amount / case.strengths.sum() + 5) / 10
-  "{thousandths / 1000}.{(thousandths % 1000).zero_pad(3)}"
-}
-
-fn parties_heading(case: Case) -> Text {
-  List.filled_by(case.strengths.size, p => party_name(p)).join(" ") + " All"
-}
-
-fn spaced(numbers: [Int]) -> Text { numbers.map(n => "{n} ").join("") + "{numbers.sum()}" }
-
-fn expected_shares(case: Case, totals: [Int]) -> Text {
-  var text = "Exact shares {parties_heading(case)}\n"
-  for c, size in case.sizes + [case.sizes.sum()] {
-    label = if c < case.sizes.size { "C{c + 1}" } else { "Total" }
-    shares = case.strengths.map(strength => as_places(case, size * strength))
-    text.add("{label} {shares.join(" ")} {size}\n")
-  }
-
-  text + "Agreed total {spaced(totals)}\n"
-}
-
-fn expected_table(case: Case, title: Str, table: Table) -> Text {
-  var text = "{title} {parties_heading(case)}\n", distances = List.filled(case.strengths.size, 0)
-  for c, row in table {
-    text.add("C{c + 1} ")
-    for p, places in row {
-      (down, up) = case.roundings(c, p)
-      if not down <= places <= up { text.add("*") }
-      if places < case.promised(c, p) { text.add("!") }
-      text.add("{places} ")
-      distances[p] += case.error(c, p, places)
-    }
-
-    text.add("{row.sum()}\n")
-  }
-
-  text.add("Total {spaced(List.filled_by(distances.size, p => table.sum(row => row[p])))}\n")
-  cells = (distances + [distances.sum()]).map(amount => as_places(case, amount))
-  text.add("Distance {cells.join(" ")}\n")
-  if text.contains("*") { text.add("* isn't the exact share rounded up or down\n") }
-  if text.contains("!") { text.add("! is fewer places than were promised\n") }
-  text
-}
-
-// Makes the printed exchanges one at a time, as the office would, and returns the table that's
-// left.
-fn after_exchanges(old_table: Table, totals: [Int], lines: [List<Text>]) -> Table {
-  var table = copy old_table, count = 0
-  if lines[0].join(" ") == "No exchanges: the tables are the same." { return table }
-
-  expect lines[0].join(" ") == "Exchange One place on Goes from To" and lines.size > 1
-  for line in lines[1..] {
-    if line.size == 4 {
-      count += 1
-      expect line[0] == "{count}"
-      expect List.filled_by(totals.size, p => table.sum(row => row[p])) == totals
-    }
-
-    [committee, giver, taker] = line.last_items(3) else panic("a move has three words")
-    edit row = table[(committee[1..].to_int() else panic("committees are numbered")) - 1]
-    expect row[giver[0] - 'A'] > 0
-    row[giver[0] - 'A'] -= 1
-    row[taker[0] - 'A'] += 1
-  }
-
-  table
-}
-
-test "the exit code and every printed word agree with the slow model" with scenarios {
-  var outputs = List<Text>()
-  with_input(
-    "",
-    () => for seed in 0..500 {
-      (case, agreed) = draw(if seed < 12 { Source.unlucky } else { :ordinary }, seed)
-      scenarios.write_file("in.json", file_of(case))
-      CommandResult { exit_code, stdout, stderr } = run_command("in.json")
-      outputs.push(stdout + stderr)
-
-      fair = case.fair_tables(agreed.totals)
-      if fair.is_empty() {
-        expect exit_code == 1 and stdout == "" and stderr.starts_with("fair-shares: no new table: ")
-        continue
-      }
-
-      printed = words_in(stdout)
-      expect exit_code == 0 and stderr == "" and printed.size == 4
-      table = after_exchanges(agreed.old_table, agreed.totals, printed[3])
-      case.expect_best(table, fair, agreed.old_table)
-
-      expected = [
-        expected_shares(case, agreed.totals),
-        expected_table(case, "Old table", agreed.old_table),
-        expected_table(case, "New table", table),
-      ]
-      expect printed[..3] == words_in(expected.join("\n"))
-    },
-  )
-
-  for words in ["\n* ", "\n! ", "\n2  ", "No exchanges", "agreed totals", "promised places"] {
-    expect outputs.count(output => output.contains(words)) >= 5
-  }
-}
-
-fn expected_government(case: Case, fair: [Table], old_table: Table, table: Table) -> Text {
-  var text = "Government Needed Old New Asked Majority\n"
-  for c in 0..case.sizes.size {
-    text.add("C{c + 1} {case.needed(c)} ")
-    for held in [old_table[c], table[c]] { text.add("{case.government.sum(p => held[p])} ") }
-    text.add(match (case.required.has(c), case.wanted.has(c), case.has_majority(table, c)) {
-      (true, _, _) => "required yes\n"
-      (_, true, true) => "wanted yes\n"
-      (_, true, false) if case.having(fair, [c]).is_empty() => "wanted impossible\n"
-      (_, true, false) => "wanted outranked\n"
-      (_, _, true) => "- yes\n"
-      else => "- no\n"
-    })
-  }
-
-  least = fair.map(other => case.score(other, old_table).0).min() else panic("there's a table")
-  added = as_places(case, case.score(table, old_table).0 - least)
-  text + "The majorities add {added} to the distance.\n"
-}
-
-test "with a government, the exit code and the report agree with the slow model" with scenarios {
-  var outputs = List<Text>()
-  with_input(
-    "",
-    () => for seed in 0..500 {
-      case = model.governed_case(seed)
-      agreed = terms_of(case)
-      scenarios.write_file("in.json", file_of(case))
-      CommandResult { exit_code, stdout, stderr } = run_command("in.json")
-      outputs.push(stdout + stderr)
-
-      fair = case.fair_tables(agreed.totals)
-      finalists = case.finalists(fair)
-      if fair.is_empty() {
-        scenarios.write_file("in.json", file_of(Case { ..case, government: [] }))
-        expect run_command("in.json") == CommandResult { exit_code, stdout, stderr }
-      }
-
-      if finalists.is_empty() {
-        expect exit_code == 1 and stdout == ""
-        expect stderr.contains("the required majorities") == not fair.is_empty()
-        continue
-      }
-
-      printed = words_in(stdout)
-      expect exit_code == 0 and stderr == "" and printed.size == 5
-      table = after_exchanges(agreed.old_table, agreed.totals, printed[3])
-      case.expect_best(table, finalists, agreed.old_table)
-      expect [printed[2]] == words_in(expected_table(case, "New table", table))
-      expect [printed[4]] == words_in(expected_government(case, fair, agreed.old_table, table))
-    },
-  )
-
-  for words in ["required  yes", "outranked", "impossible", "together:", "promised places"] {
-    expect outputs.count(output => output.contains(words)) >= 5
-  }
-}
-
-test "with sitting committees, the exit code and the report agree with the slow model"
-    with scenarios {
-  marks = each(Marks.all)
-  var outputs = List<Text>()
-  with_input(
-    "",
-    () => for seed in 0..500 {
-      (case, agreed) = draw_sitting(marks, seed)
-      scenarios.write_file("in.json", file_of(case))
-      CommandResult { exit_code, stdout, stderr } = run_command("in.json")
-      if not case.sitting.is_empty() { outputs.push(stdout + stderr) }
-
-      fair = case.fair_tables(agreed.totals)
-      finalists = case.finalists(fair)
-      if finalists.is_empty() {
-        expect exit_code == 1 and stdout == ""
-        unmarked = Case { ..case, sitting: [] }
-        if unmarked.finalists(unmarked.fair_tables(agreed.totals)).is_empty() {
-          scenarios.write_file("in.json", file_of(unmarked))
-          expect run_command("in.json") == CommandResult { exit_code, stdout, stderr }
-        } else {
-          expect stderr.starts_with("fair-shares: no new table: the sitting committees can't")
-        }
-
-        continue
-      }
-
-      printed = words_in(stdout)
-      expect exit_code == 0 and stderr == ""
-      table = after_exchanges(agreed.old_table, agreed.totals, printed[3])
-      case.expect_best(table, finalists, agreed.old_table)
-
-      names = case.sitting.map(c => "C{c + 1}")
-      for c in case.sitting {
-        is_touched = printed[3].any(line => line.has("C{c + 1}"))
-        expect is_touched == (case.kept(c) != agreed.old_table[c])
-      }
-
-      sitting = if names.is_empty() { "" } else { "Already sitting: {names.join(", ")}\n" }
-      var expected = [
-        expected_shares(case, agreed.totals),
-        expected_table(case, "Old table", agreed.old_table),
-        expected_table(case, "New table", table) + sitting,
-      ].join("\n")
-      if not case.government.is_empty() {
-        expected.add("\n" + expected_government(case, fair, agreed.old_table, table))
-      }
-
-      expect printed[..3] + printed[4..] == words_in(expected)
-    },
-  )
-
-  for words in [", C", "Exchange ", "required  yes", "outranked", "impossible"] {
-    expect outputs.count(output => output.contains(words)) >= 5
-  }
-
-  for blamed in ["promised places", "required majorities", "sitting committees"] {
-    expect outputs.count(output => output.contains("no new table: the {blamed}")) >= 5
-  }
-}
-
 test "every kind of refusal leaves out direction marks, as the tables do" with scenarios {
   case = each(
     Case([3, 3, 2, 2, 2], [4, 6]),
@@ -305,6 +75,83 @@ test "every kind of refusal leaves out direction marks, as the tables do" with s
     scenarios.write_file("in.json", file_of(case, names))
     expect plain.exit_code == 1 and run_command("in.json") == plain
   })
+}
+
+fn run_case(case: Case) -> CommandResult {
+  scenarios.write_file("in.json", file_of(case))
+  run_command("in.json")
+}
+
+// Checks what a refusal blames, and that nothing later in the order of blame has a say in its
+// words. The rest of those are checked in refusal.tests.
+fn expect_refusal(case: Case, totals: [Int], run: CommandResult) {
+  expect run.exit_code == 1 and run.stdout == ""
+
+  blamed = run.stderr.strip_prefix("fair-shares: no new table: ") else panic("it's a refusal")
+  unmarked = Case { ..case, sitting: [] }
+  if unmarked.has_table(totals) {
+    expect blamed.starts_with("the sitting committees")
+  } else if not unmarked.fair_tables(totals).is_empty() {
+    expect blamed.starts_with("the required majorities") and run_case(unmarked) == run
+  } else {
+    is_possible = not Case { ..unmarked, promises: [] }.fair_tables(totals).is_empty()
+    expect blamed.starts_with(if is_possible { "the promised places" } else { "the agreed totals" })
+    expect run_case(unmarked) == run and run_case(Case { ..unmarked, government: [] }) == run
+  }
+}
+
+type Kind = plain | governed | sitting(Marks)
+
+fn Kind.draw(self, seed: Int) -> (Case, Terms) {
+  match self {
+    :plain => draw(if seed < 12 { Source.unlucky } else { :ordinary }, seed)
+    :governed => {
+      case = model.governed_case(seed)
+      (case, terms_of(case))
+    }
+    :sitting(marks) => draw_sitting(marks, seed)
+  }
+}
+
+// Words that show whether the drawn chambers reach all that they should.
+fn Kind.landmarks(self) -> List<Text> {
+  match self {
+    :plain => ["\n* ", "\n! ", "\n2  ", "No exchanges", "agreed totals", "promised places"]
+    :governed => ["required  yes", "outranked", "impossible", "together:", "promised places"]
+    :sitting(_) => [
+      ", C",
+      "Exchange ",
+      "required  yes",
+      "outranked",
+      "impossible",
+      "table: the promised places",
+      "table: the required majorities",
+      "table: the sitting committees",
+    ]
+  }
+}
+
+test "the exit code and every word of the report agree with the slow model" with scenarios {
+  kind = each(Kind.plain, :governed, :sitting(:bare), :sitting(:recorded))
+  var outputs = List<Text>()
+  with_input("", () => {
+    for seed in 0..500 {
+      (case, agreed) = kind.draw(seed)
+      run = run_case(case)
+      if case.has_table(agreed.totals) {
+        expect run.exit_code == 0 and run.stderr == ""
+        expect_report(case, agreed.totals, agreed.old_table, run.stdout)
+      } else {
+        expect_refusal(case, agreed.totals, run)
+      }
+
+      if kind is not :sitting(_) or not case.sitting.is_empty() {
+        outputs.push(run.stdout + run.stderr)
+      }
+    }
+  })
+
+  for words in kind.landmarks() { expect outputs.count(output => output.contains(words)) >= 5 }
 }
 
 // Stands in for a Python module that raises an exception, or else returns nothing useful.
