@@ -1,11 +1,10 @@
 #!/usr/bin/env python3
 """Runs $PROGRAM on a chamber near the limits of strength and places, and checks what it prints."""
 
-import json
-import os
 import random
-import subprocess
 from fractions import Fraction
+
+import harness
 
 rng = random.Random(1)
 strengths = [rng.randrange(1, 25 * 10**9) for _ in range(39)]
@@ -15,20 +14,11 @@ sizes.append(10**6 - sum(sizes))
 shares = [[Fraction(size * strength, 10**12) for strength in strengths] for size in sizes]
 promised = {(c, c): int(shares[c][c]) + 1 for c in range(len(strengths))}
 
-with open("chamber.json", "w") as file:
-    chamber = {
-        "parties": [{"name": f"{p}", "strength": n} for p, n in enumerate(strengths)],
-        "committees": [{"name": f"{c}", "size": n} for c, n in enumerate(sizes)],
-        "promises": [
-            {"committee": f"{c}", "party": f"{p}", "places": n} for (c, p), n in promised.items()
-        ],
-    }
-    json.dump(chamber, file)
-
-output = subprocess.check_output([os.environ["PROGRAM"], "chamber.json"], text=True)
-exact_lines, old_lines, new_lines, exchange_lines = (
-    [line.split() for line in section.splitlines()[1:]] for section in output.split("\n\n")
-)
+chamber = harness.chamber_of(strengths, sizes)
+chamber["promises"] = [
+    {"committee": f"{c}", "party": f"{p}", "places": n} for (c, p), n in promised.items()
+]
+exact_lines, old_lines, new_lines, exchange_lines = harness.sections(harness.run(chamber))
 
 
 def read_table(lines):
