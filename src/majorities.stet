@@ -35,14 +35,14 @@ spec fn keeps_up(terms: Terms, rival: Table, table: Table, count: Int) -> Bool {
 }
 
 // No fair table has the wanted majority at this rank, along with the required ones and the more
-// important ones that were kept.
-spec fn is_out_of_reach(terms: Terms, kept: [Int], rank: Int) -> Bool {
+// important ones that were won.
+spec fn is_out_of_reach(terms: Terms, won: [Int], rank: Int) -> Bool {
   chamber = terms.chamber
   chamber.government.wanted.get(rank) is some(c) and every rival: Table {
     not (is_fair_with(terms, chamber.government.required, rival)
       and controls(chamber, rival, c)
       and every higher, k in chamber.government.wanted {
-        if higher < rank and kept.has(k) { controls(chamber, rival, k) }
+        if higher < rank and won.has(k) { controls(chamber, rival, k) }
       })
   }
 }
@@ -56,65 +56,65 @@ pub fn best_table(terms: Terms, closest: Table) -> Table? {
   }
 
   government = terms.chamber.government
-  var kept = copy government.required
-  var table = try with_majorities(terms, kept, closest)
+  var won = copy government.required
+  var table = try with_majorities(terms, won, closest)
   for rank, c in government.wanted {
-    // The table is the closest with what's been kept, so the next search can go on from it.
-    invariant is_closest_with(terms, kept, table)
+    // The table is the closest with what's been won, so the next search can go on from it.
+    invariant is_closest_with(terms, won, table)
 
     // Keeping later majorities never brings back one that was passed over.
     invariant every done in 0..rank {
-      kept.has(government.wanted[done]) or is_out_of_reach(terms, kept, done)
+      won.has(government.wanted[done]) or is_out_of_reach(terms, won, done)
     }
 
-    more = copy kept + [c]
+    more = copy won + [c]
     table = with_majorities(terms, more, table) else {
-      proof passed_over(terms, kept, more, rank)
+      proof passed_over(terms, won, more, rank)
       continue
     }
 
-    proof still_out_of_reach(terms, kept, more, rank)
-    kept = more
+    proof still_out_of_reach(terms, won, more, rank)
+    won = more
   }
 
-  proof kept_is_best(terms, kept, table)
+  proof won_is_best(terms, won, table)
   table
 }
 
-// Each of the kept committees is required, or is among the first `count` wanted ones.
-spec fn were_asked(terms: Terms, kept: [Int], count: Int) -> Bool {
+// Each of the won committees is required, or is among the first `count` wanted ones.
+spec fn were_asked(terms: Terms, won: [Int], count: Int) -> Bool {
   government = terms.chamber.government
-  every k in kept {
+  every k in won {
     government.required.has(k) or any rank, c in government.wanted { rank < count and c == k }
   }
 }
 
-proof fn passed_over(terms: Terms, kept: [Int], more: [Int], rank: Int) {
-  require 0 <= rank < terms.chamber.government.wanted.size, were_asked(terms, kept, rank)
-  require more == kept + [terms.chamber.government.wanted[rank]], not is_possible_with(terms, more)
-  claim is_out_of_reach(terms, kept, rank)
+proof fn passed_over(terms: Terms, won: [Int], more: [Int], rank: Int) {
+  require 0 <= rank < terms.chamber.government.wanted.size, were_asked(terms, won, rank)
+  require more == won + [terms.chamber.government.wanted[rank]], not is_possible_with(terms, more)
+  claim is_out_of_reach(terms, won, rank)
 }
 
-proof fn still_out_of_reach(terms: Terms, kept: [Int], more: [Int], count: Int) {
-  require every k in kept { more.has(k) }
+proof fn still_out_of_reach(terms: Terms, won: [Int], more: [Int], count: Int) {
+  require every k in won { more.has(k) }
   claim every rank in 0..count {
-    if is_out_of_reach(terms, kept, rank) { is_out_of_reach(terms, more, rank) }
+    if is_out_of_reach(terms, won, rank) { is_out_of_reach(terms, more, rank) }
   }
 }
 
-proof fn kept_is_best(terms: Terms, kept: [Int], table: Table) {
-  require is_closest_with(terms, kept, table)
-  require every c in terms.chamber.government.required { kept.has(c) }
-  require were_asked(terms, kept, terms.chamber.government.wanted.size)
+proof fn won_is_best(terms: Terms, won: [Int], table: Table) {
+  require is_closest_with(terms, won, table)
+  require every c in terms.chamber.government.required { won.has(c) }
+  require were_asked(terms, won, terms.chamber.government.wanted.size)
   require every rank, c in terms.chamber.government.wanted {
-    kept.has(c) or is_out_of_reach(terms, kept, rank)
+    won.has(c) or is_out_of_reach(terms, won, rank)
   }
 
   claim is_best(terms, table)
 
   prove every rival: Table {
     if keeps_up(terms, rival, table, terms.chamber.government.wanted.size) {
-      is_fair_with(terms, kept, rival)
+      is_fair_with(terms, won, rival)
     }
   }
 }

@@ -37,7 +37,7 @@ test "the table is the best of those that leave the sitting committees alone" {
     }
 
     case.expect_best(table, allowed, terms.old_table)
-    expect case.sitting.all(c => table[c] == case.kept(c))
+    expect case.sitting.all(c => table[c] == case.sitting_places(c))
     if unmarked != table { changed += 1 }
   }
 
@@ -86,14 +86,14 @@ test "a wanted majority isn't given up for two less important ones" {
   // A and B have 8 places in all, and at least 2 on each committee. A majority on C1 takes two
   // more, and on each of the others one more.
   case = Case([1, 1, 1, 1], [6, 5, 5], government: [0, 1])
-  (wanted, kept) = each(([0, 1, 2], [true, false, false]), ([1, 0, 2], [false, true, true]))
+  (wanted, won) = each(([0, 1, 2], [true, false, false]), ([1, 0, 2], [false, true, true]))
   terms = terms_of(Case { ..case, wanted })
   table = best_table(terms, rounding.new_table(terms)) else panic("nothing is required")
-  expect [0, 1, 2].map(c => case.has_majority(table, c)) == kept
+  expect [0, 1, 2].map(c => case.has_majority(table, c)) == won
 }
 
 // These are too large for the model, but each search panics unless its answer passes the checks.
-test "on chambers of a real size, just the majorities that were kept can be required" (seed: u64) {
+test "on chambers of a real size, just the majorities that were won can be required" (seed: u64) {
   var rng = random.new(seed), strengths = List<Int>(), sizes = List<Int>()
   strongest = [3, 300, 30_000_000_000][rng.below(3)]
   for _ in 0..2 + rng.below(12) { strengths.push(1 + rng.below(strongest)) }
@@ -112,13 +112,13 @@ test "on chambers of a real size, just the majorities that were kept can be requ
   closest = rounding.new_table(terms) catch Obstacle(_) { return }
   table = best_table(terms, closest) else panic("nothing is required")
 
-  kept = wanted.filter(c => case.has_majority(table, c))
-  again = best_table(terms_of(Case { ..case, required: kept, wanted: [] }), closest)
+  won = wanted.filter(c => case.has_majority(table, c))
+  again = best_table(terms_of(Case { ..case, required: won, wanted: [] }), closest)
   expect again.map(other => case.score(other, terms.old_table))
     == case.score(table, terms.old_table)
 
-  lost = wanted.filter(c => not kept.has(c)).last() else return
-  greedy = terms_of(Case { ..case, required: kept + [lost], wanted: [] })
+  lost = wanted.filter(c => not won.has(c)).last() else return
+  greedy = terms_of(Case { ..case, required: won + [lost], wanted: [] })
   expect best_table(greedy, closest) is none
   expect conflict(greedy, closest).has(lost)
 }

@@ -148,11 +148,11 @@ fn Case.fair_rows(self, c: Int) -> List<List<Int>> {
     rows = longer
   }
 
-  rows.filter(row => row.sum() == @sizes[c] and (not @sitting.has(c) or row == @kept(c)))
+  rows.filter(row => row.sum() == @sizes[c] and (not @sitting.has(c) or row == @sitting_places(c)))
 }
 
 // The places that a sitting committee has to keep.
-pub fn Case.kept(self, c: Int) -> List<Int> { @appointed.get(c) else @old_table[c] }
+pub fn Case.sitting_places(self, c: Int) -> List<Int> { @appointed.get(c) else @old_table[c] }
 
 // A row that fills the committee. It's usually rounded, but owes nothing to the old table.
 pub fn Case.random_row(self, c: Int, edit rng: random.Rng) -> List<Int> {

@@ -2,8 +2,8 @@
 // one is enough.
 import ./chamber { Table }
 import ./rules {
-  fills_committees, governing, is_fair, is_fair_with, is_possible_with, is_rounded, is_rounding,
-  least, most, smallest_majority,
+  fills_committees, governing, is_fair, is_fair_with, is_possible_with, is_row_allowed_unpromised,
+  is_fair_unpromised, least, most, smallest_majority,
 }
 import ./terms { Terms }
 
@@ -46,9 +46,9 @@ pub fn Obstacle.blocks(self, terms: Terms) -> Bool {
     :group_over_total(is_member) => is_member.size == terms.totals.size
       and fewest_held(terms, is_member) > group_total(terms, is_member)
     :sitting_not_rounded(c, p) => is_sitting_entry(terms, c, p)
-      and not terms.rounded_down(c, p) <= terms.kept(c)[p] <= terms.rounded_up(c, p)
+      and not terms.rounded_down(c, p) <= terms.sitting_places(c)[p] <= terms.rounded_up(c, p)
     :sitting_breaks_promise(c, p) =>
-      is_sitting_entry(terms, c, p) and terms.kept(c)[p] < terms.chamber.promised[c][p]
+      is_sitting_entry(terms, c, p) and terms.sitting_places(c)[p] < terms.chamber.promised[c][p]
   }
 }
 
@@ -140,7 +140,7 @@ fn held_for_majority(terms: Terms, is_member: [Bool], committee: Int) -> Int {
 pub fn places_owed(terms: Terms, committee: Int) -> Int {
   require 0 <= committee < terms.chamber.committees.size
   claim every row: List<Int> {
-    if is_rounded(terms, committee, row)
+    if is_row_allowed_unpromised(terms, committee, row)
         and every p in 0..row.size { keeps(terms, committee, p, row) } {
       result <= row.sum()
     }
@@ -149,7 +149,7 @@ pub fn places_owed(terms: Terms, committee: Int) -> Int {
   var owed = 0
   for p in 0..terms.totals.size {
     invariant every row: List<Int> {
-      if is_rounded(terms, committee, row)
+      if is_row_allowed_unpromised(terms, committee, row)
           and every done in 0..p { keeps(terms, committee, done, row) } {
         owed <= row[..p].sum()
       }
@@ -205,7 +205,8 @@ pub fn fewest_held(terms: Terms, is_member: [Bool]) -> Int {
 fn lower_bounds(terms: Terms, is_member: [Bool], committee: Int) -> (Int, Int) {
   require 0 <= committee < terms.chamber.committees.size
   claim every row: List<Int> {
-    if is_rounded(terms, committee, row) and row.sum() == terms.chamber.committees[committee].size {
+    if is_row_allowed_unpromised(terms, committee, row)
+        and row.sum() == terms.chamber.committees[committee].size {
       held = group_places(is_member, row, terms.totals.size)
       result.1 <= held
         and (result.0 <= held or not keeps_for_group(terms, is_member, committee, row))
@@ -216,7 +217,7 @@ fn lower_bounds(terms: Terms, is_member: [Bool], committee: Int) -> (Int, Int) {
   var owed = 0, left_over: Int = terms.chamber.committees[committee].size
   for p in 0..terms.totals.size {
     invariant every row: List<Int> {
-      if is_rounded(terms, committee, row) {
+      if is_row_allowed_unpromised(terms, committee, row) {
         held = group_places(is_member, row, p)
         left_over <= held + size - row[..p].sum()
           and (owed <= held or not keeps_for_group(terms, is_member, committee, row))
@@ -224,7 +225,7 @@ fn lower_bounds(terms: Terms, is_member: [Bool], committee: Int) -> (Int, Int) {
     }
 
     prove every row: List<Int> {
-      if is_rounded(terms, committee, row) {
+      if is_row_allowed_unpromised(terms, committee, row) {
         terms.rounded_down(committee, p) <= row[p] <= terms.rounded_up(committee, p)
       }
     }
@@ -249,7 +250,7 @@ pub fn Obstacle.promises(self, terms: Terms) -> List<(Int, Int)> {
   // They can't all be kept, even if every other promise is given up.
   claim if @blocks(terms) returns true {
     every table: Table {
-      not (is_rounding(terms, table) and keeps_all(terms, result, table))
+      not (is_fair_unpromised(terms, table) and keeps_all(terms, result, table))
     }
   }
 
@@ -257,8 +258,8 @@ pub fn Obstacle.promises(self, terms: Terms) -> List<(Int, Int)> {
     :sitting_not_rounded(c, p) => {
       // No promise is to blame, since the entry would be ruled out without any.
       prove every table: Table {
-        if is_rounding(terms, table) and is_sitting_entry(terms, c, p) {
-          table[c][p] == terms.kept(c)[p]
+        if is_fair_unpromised(terms, table) and is_sitting_entry(terms, c, p) {
+          table[c][p] == terms.sitting_places(c)[p]
             and terms.rounded_down(c, p) <= table[c][p] <= terms.rounded_up(c, p)
         }
       }
@@ -268,7 +269,7 @@ pub fn Obstacle.promises(self, terms: Terms) -> List<(Int, Int)> {
     :promise_too_large(c, p) | :sitting_breaks_promise(c, p) => {
       entries: List<(Int, Int)> = [(c, p)]
       prove every table: Table {
-        if is_rounding(terms, table) and keeps_all(terms, entries, table) {
+        if is_fair_unpromised(terms, table) and keeps_all(terms, entries, table) {
           keeps(terms, c, p, table[c])
         }
       } by {
@@ -280,8 +281,8 @@ pub fn Obstacle.promises(self, terms: Terms) -> List<(Int, Int)> {
     :committee_too_small(c) => {
       entries = binding_promises(terms, c, List.filled(terms.totals.size, true))
       prove every table: Table {
-        if is_rounding(terms, table) and keeps_all(terms, entries, table) {
-          is_rounded(terms, c, table[c])
+        if is_fair_unpromised(terms, table) and keeps_all(terms, entries, table) {
+          is_row_allowed_unpromised(terms, c, table[c])
             and every p in 0..table[c].size { keeps(terms, c, p, table[c]) }
         }
       }
@@ -296,7 +297,7 @@ fn group_promises(terms: Terms, is_member: [Bool]) -> List<(Int, Int)> {
   claim if fewest_held(terms, is_member) returns held
       and held > group_places(is_member, terms.totals, terms.totals.size) {
     every table: Table {
-      not (is_rounding(terms, table) and keeps_all(terms, result, table))
+      not (is_fair_unpromised(terms, table) and keeps_all(terms, result, table))
     }
   }
 
@@ -317,7 +318,7 @@ fn group_promises(terms: Terms, is_member: [Bool]) -> List<(Int, Int)> {
   }
 
   prove every table: Table {
-    if is_rounding(terms, table) {
+    if is_fair_unpromised(terms, table) {
       fills_committees(terms, table)
         and table.sum(row => group_places(is_member, row, terms.totals.size))
           == group_places(is_member, terms.totals, terms.totals.size)
@@ -382,7 +383,7 @@ spec fn group_places(is_member: [Bool], row: [Int], count: Int) -> Int {
 
 // If a table adds up, a group's places on all the committees come to its members' totals.
 proof fn group_adds_up(terms: Terms, table: Table, is_member: [Bool], count: Int) {
-  require is_rounding(terms, table), 0 <= count <= terms.totals.size
+  require is_fair_unpromised(terms, table), 0 <= count <= terms.totals.size
   claim table.sum(row => group_places(is_member, row, count))
     == group_places(is_member, terms.totals, count)
 

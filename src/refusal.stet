@@ -5,7 +5,8 @@ import ./majorities
 import ./obstacle { Obstacle, fewest_held, group_total, places_owed }
 import ./rounding
 import ./rules {
-  is_fair, is_impossible, is_possible_unpromised, is_possible_with, is_rounding, smallest_majority,
+  is_fair, is_impossible, is_possible_unpromised, is_possible_with, is_fair_unpromised,
+  smallest_majority,
 }
 import ./sitting { is_possible_leaving }
 import ./terms { Terms, is_marked_as, is_unpromised, promises_nothing }
@@ -83,7 +84,7 @@ fn consequence(terms: Terms) -> List<Text> {
 
 pub fn explain(terms: Terms, obstacle: Obstacle) -> Text {
   // Giving up promises would be no use if the totals were impossible by themselves.
-  claim if any table: Table { is_rounding(terms, table) } {
+  claim if any table: Table { is_fair_unpromised(terms, table) } {
     result.starts_with(blames_promises)
   } else {
     result.starts_with(blames_totals)
@@ -162,7 +163,10 @@ fn are_possible_unpromised(terms: Terms, committees: [Int]) -> Bool {
 // Giving up the promises lets in just the tables that broke them, and alters no majority.
 proof fn promises_only_narrow(unpromised: Terms, terms: Terms, committees: [Int]) {
   require is_unpromised(unpromised, terms)
-  claim every table: Table { is_fair(unpromised, table) == is_rounding(terms, table) }
+  claim every table: Table {
+    is_fair(unpromised, table) == is_fair_unpromised(terms, table)
+  }
+
   claim is_possible_with(unpromised, committees) == is_possible_unpromised(terms, committees)
 
   prove every table: Table {
@@ -186,13 +190,14 @@ fn reason(terms: Terms, obstacle: Obstacle) -> Text {
     }
     :group_over_total(is_member) => group_reason(terms, is_member)
     :sitting_not_rounded(c, p) =>
-      "{kept_entry(terms, c, p)}, which isn't its exact share rounded up or down."
-    :sitting_breaks_promise(c, p) => "{kept_entry(terms, c, p)}, which is fewer than were promised."
+      "{sitting_entry(terms, c, p)}, which isn't its exact share rounded up or down."
+    :sitting_breaks_promise(c, p) =>
+      "{sitting_entry(terms, c, p)}, which is fewer than were promised."
   }
 }
 
-fn kept_entry(terms: Terms, c: Int, p: Int) -> Text {
-  places = as_count(terms.kept(c)[p])
+fn sitting_entry(terms: Terms, c: Int, p: Int) -> Text {
+  places = as_count(terms.sitting_places(c)[p])
   "{terms.chamber.parties[p].name} has {places} on {terms.chamber.committees[c].name}"
 }
 

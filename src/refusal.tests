@@ -91,7 +91,7 @@ fn true_reasons(case: Case, totals: [Int]) -> List<Text> {
       (down, up) = case.roundings(c, p)
       owed += max(down, case.promised(c, p))
       if case.sitting.has(c) {
-        held = case.kept(c)[p]
+        held = case.sitting_places(c)[p]
         entry = "{party_name(p)} has {in_words(held)} on C{c + 1}, which"
         if not down <= held <= up {
           reasons.push("{entry} isn't its exact share rounded up or down.")

@@ -33,7 +33,7 @@ pub fn comparison(terms: Terms, new_table: Table, closest: Table) -> Text {
           + sitting_line(terms.chamber)
           + "\n"
           + exchanges_section(terms, steps)
-          + ending(terms, new_table, closest)
+          + government_section(terms, new_table, closest)
   }
 
   sections = [
@@ -42,10 +42,10 @@ pub fn comparison(terms: Terms, new_table: Table, closest: Table) -> Text {
     table_section(terms, "New table", new_table) + sitting_line(terms.chamber),
     exchanges_section(terms, exchanges.between(terms.old_table, new_table)),
   ]
-  sections.join("\n") + ending(terms, new_table, closest)
+  sections.join("\n") + government_section(terms, new_table, closest)
 }
 
-// A fair table has no marks to explain, so this comes straight under its distances.
+// A fair table has no faults to explain, so this comes straight under its distances.
 fn sitting_line(chamber: Chamber) -> Text {
   claim if chamber.committees.any(committee => committee.sitting) {
     any unicode.format_table(rows, _) returned text {
@@ -64,7 +64,7 @@ fn sitting_line(chamber: Chamber) -> Text {
 }
 
 // If there's a government, the report ends with a blank line and its section.
-fn ending(terms: Terms, new_table: Table, closest: Table) -> Text {
+fn government_section(terms: Terms, new_table: Table, closest: Table) -> Text {
   proved require has_shape(terms.chamber, new_table), has_shape(terms.chamber, closest)
   claim if terms.chamber.government.parties.is_empty() {
     result == ""
@@ -163,28 +163,28 @@ fn table_section(terms: Terms, title: Str, table: Table) -> Text {
     result.starts_with(text) and shows_table(rows, terms, title, table)
   }
 
-  var rows: List<List<Text>> = [heading(terms, title)], used_marks = Set<Mark>()
+  var rows: List<List<Text>> = [heading(terms, title)], faults_shown = Set<Fault>()
   for c, entries in table {
     invariant rows.size == c + 1 and shows_heading(rows[0], terms.chamber, title)
     invariant every done in 0..c {
       shows_entries(rows[done + 1], terms.chamber, done, table[done])
     }
 
-    rows.push(entries_line(terms, c, entries, edit used_marks))
+    rows.push(entries_line(terms, c, entries, edit faults_shown))
   }
 
   rows.push(totals_line(terms, "Total"))
   rows.push(distance_line(terms, table))
 
   var text = aligned(rows)
-  for mark in Mark.all {
-    if used_marks.has(mark) { text.add("{mark.sign} {mark.meaning}\n") }
+  for fault in Fault.all {
+    if faults_shown.has(fault) { text.add("{fault.sign} {fault.meaning}\n") }
   }
 
   text
 }
 
-fn entries_line(terms: Terms, c: Int, entries: [Int], edit used_marks: Set<Mark>) -> List<Text> {
+fn entries_line(terms: Terms, c: Int, entries: [Int], edit faults_shown: Set<Fault>) -> List<Text> {
   proved require 0 <= c < terms.chamber.committees.size, entries.size == terms.chamber.parties.size
   proved require entries.sum() == terms.chamber.committees[c].size
   claim shows_entries(result, terms.chamber, c, entries)
@@ -195,18 +195,18 @@ fn entries_line(terms: Terms, c: Int, entries: [Int], edit used_marks: Set<Mark>
       cells[done].bytes == as_entry(terms.chamber, c, done, entries[done])
     }
 
-    cells.push(entry(terms, c, p, places, edit used_marks))
+    cells.push(entry(terms, c, p, places, edit faults_shown))
   }
 
   line(terms.chamber.committees[c].name, cells, "{entries.sum()}")
 }
 
-fn entry(terms: Terms, c: Int, p: Int, places: Int, edit used_marks: Set<Mark>) -> Text {
+fn entry(terms: Terms, c: Int, p: Int, places: Int, edit faults_shown: Set<Fault>) -> Text {
   claim result.bytes == as_entry(terms.chamber, c, p, places)
 
-  marks = Mark.all.filter(mark => mark.applies(terms, c, p, places))
-  used_marks.extend(marks)
-  "{marks.map(mark => mark.sign).join("")}{places}"
+  faults = Fault.all.filter(fault => fault.applies(terms, c, p, places))
+  faults_shown.extend(faults)
+  "{faults.map(fault => fault.sign).join("")}{places}"
 }
 
 fn exchanges_section(terms: Terms, steps: [Exchange]) -> Text {
@@ -248,12 +248,13 @@ fn move_lines(chamber: Chamber, number: Int, exchange: Exchange) -> List<List<Te
   rows
 }
 
-table Mark       | sign: Str | meaning: Str {
+// What can be wrong with an entry of the old table.
+table Fault      | sign: Str | meaning: Str {
   not_rounded    | "*"       | "isn't the exact share rounded up or down"
   broken_promise | "!"       | "is fewer places than were promised"
 }
 
-fn Mark.applies(self, terms: Terms, c: Int, p: Int, places: Int) -> Bool {
+fn Fault.applies(self, terms: Terms, c: Int, p: Int, places: Int) -> Bool {
   match self {
     :not_rounded => places < terms.rounded_down(c, p) or places > terms.rounded_up(c, p)
     :broken_promise => places < terms.chamber.promised[c][p]

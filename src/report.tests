@@ -12,7 +12,7 @@ test "the shares are shown to three decimal places" {
     """
 }
 
-test "a table has its totals and distances, and its faults are marked" {
+test "a table has its totals and distances, and its faults are flagged" {
   terms = terms_of(Case([9, 1], [4, 4, 4, 4, 4], [(0, 1, 1), (1, 0, 4), (4, 0, 3)]))
   expect table_section(terms, "Old table", terms.old_table) == """
     Old table      A      B    All
@@ -104,7 +104,7 @@ test "a chamber with no committees has a report" {
 
 test "a government with no committees has a section" {
   terms = terms_of(Case([1], [], government: [0]))
-  expect ending(terms, [], []) == """
+  expect government_section(terms, [], []) == """
 
     Government  Needed  Old  New  Asked  Majority
     The majorities add 0.000 to the distance.
@@ -115,6 +115,6 @@ test "a government with no committees has a section" {
 test "a name can't add a line to the government's section" {
   case = Case([1], [3], government: [0])
   terms = terms_of(case, Names { committees: ["Home\nAffairs"] })
-  expect ending(terms, [[3]], [[3]]).lines()[2]
+  expect government_section(terms, [[3]], [[3]]).lines()[2]
     == "Home\u{fffd}Affairs       2    3    3  -      yes"
 }

@@ -13,7 +13,7 @@ pub fn expect_report(case: Case, totals: [Int], old_table: Table, report: Str) {
   case.expect_best(table, case.finalists(fair), old_table)
   for c in case.sitting {
     is_touched = printed[3].any(line => line.has("C{c + 1}"))
-    expect is_touched == (case.kept(c) != old_table[c])
+    expect is_touched == (case.sitting_places(c) != old_table[c])
   }
 
   var sections: List<Text> = [

@@ -14,37 +14,40 @@ pub spec fn is_impossible(terms: Terms) -> Bool {
 }
 
 // The table would be fair if nothing had been promised.
-pub spec fn is_rounding(terms: Terms, table: Table) -> Bool {
+pub spec fn is_fair_unpromised(terms: Terms, table: Table) -> Bool {
   adds_up(terms.chamber, terms.totals, table) and every c, row in table {
-    every p, places in row { is_open(terms, c, p, places) }
+    every p, places in row { is_allowed_unpromised(terms, c, p, places) }
   }
 }
 
 // Each entry in a committee's row would be allowed if nothing had been promised.
-pub spec fn is_rounded(terms: Terms, committee: Int, row: [Int]) -> Bool {
+pub spec fn is_row_allowed_unpromised(terms: Terms, committee: Int, row: [Int]) -> Bool {
   row.size == terms.chamber.parties.size
-    and every p, places in row { is_open(terms, committee, p, places) }
+    and every p, places in row { is_allowed_unpromised(terms, committee, p, places) }
 }
 
-// Every committee is filled with rounded shares, whatever that gives each party in all.
+// Every committee is filled with such a row, whatever that gives each party in all.
 pub spec fn fills_committees(terms: Terms, table: Table) -> Bool {
   table.size == terms.chamber.committees.size and every c, row in table {
-    is_rounded(terms, c, row) and row.sum() == terms.chamber.committees[c].size
+    is_row_allowed_unpromised(terms, c, row) and row.sum() == terms.chamber.committees[c].size
   }
 }
 
-// The entry is open, and is at least what was promised.
+// A fair table may have this entry.
 pub spec fn is_allowed(terms: Terms, committee: Int, party: Int, places: Int) -> Bool {
-  is_open(terms, committee, party, places) and places >= terms.chamber.promised[committee][party]
+  is_allowed_unpromised(terms, committee, party, places)
+    and places >= terms.chamber.promised[committee][party]
 }
 
-// The entry is its exact share rounded up or down. On a sitting committee, it's also the kept one.
-pub spec fn is_open(terms: Terms, committee: Int, party: Int, places: Int) -> Bool {
+// The entry would be allowed if nothing had been promised: it's its exact share rounded up or down,
+// and on a sitting committee, it's what the party holds there.
+pub spec fn is_allowed_unpromised(terms: Terms, committee: Int, party: Int, places: Int) -> Bool {
   chamber = terms.chamber
   0 <= committee < chamber.committees.size
     and 0 <= party < chamber.parties.size
     and error(chamber, committee, party, places) < chamber.total_strength
-    and (not chamber.committees[committee].sitting or places == terms.kept(committee)[party])
+    and (not chamber.committees[committee].sitting
+      or places == terms.sitting_places(committee)[party])
 }
 
 // The table is fair, and the government has a majority on each of these committees.
@@ -59,7 +62,7 @@ pub spec fn is_possible_with(terms: Terms, majorities: [Int]) -> Bool {
 // There would be a table with these majorities if nothing had been promised.
 pub spec fn is_possible_unpromised(terms: Terms, majorities: [Int]) -> Bool {
   any table: Table {
-    is_rounding(terms, table) and every c in majorities { controls(terms.chamber, table, c) }
+    is_fair_unpromised(terms, table) and every c in majorities { controls(terms.chamber, table, c) }
   }
 }
 
@@ -108,14 +111,14 @@ pub spec fn error(chamber: Chamber, committee: Int, party: Int, places: Int) -> 
 pub fn least(terms: Terms, committee: Int, party: Int) -> Int {
   owed = max(terms.rounded_down(committee, party), terms.chamber.promised[committee][party])
   if not terms.chamber.committees[committee].sitting { return owed }
-  max(owed, terms.kept(committee)[party])
+  max(owed, terms.sitting_places(committee)[party])
 }
 
 // The most places that a fair table can give a party on a committee.
 pub fn most(terms: Terms, committee: Int, party: Int) -> Int {
   rounded = terms.rounded_up(committee, party)
   if not terms.chamber.committees[committee].sitting { return rounded }
-  min(rounded, terms.kept(committee)[party])
+  min(rounded, terms.sitting_places(committee)[party])
 }
 
 pub fn check_fair(terms: Terms, table: Table) -> Bool {

@@ -151,7 +151,7 @@ fn open_choices(terms: Terms, c: Int) -> List<Choice> {
 // Rounds a committee by itself.
 fn Draft.add_committee(edit self, terms: Terms, c: Int) {
   if terms.chamber.committees[c].sitting {
-    for p, places in terms.kept(c) {
+    for p, places in terms.sitting_places(c) {
       if not terms.rounded_down(c, p) <= places <= terms.rounded_up(c, p) {
         fail Obstacle.sitting_not_rounded(c, p)
       }

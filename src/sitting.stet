@@ -9,7 +9,7 @@ import ./terms { Terms, adds_up, is_marked_as }
 // These committees have the places in their records, or else those in the old table.
 pub spec fn leaves_alone(terms: Terms, committees: [Int], table: Table) -> Bool {
   table.size == terms.old_table.size and every c, row in table {
-    if committees.has(c) { row == terms.kept(c) }
+    if committees.has(c) { row == terms.sitting_places(c) }
   }
 }
 

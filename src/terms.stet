@@ -170,7 +170,7 @@ pub fn Terms.with_sitting(self, sitting: [Int]) -> Terms {
 }
 
 // The places that a committee keeps if it's sitting: those in its record, or else its old ones.
-pub fn Terms.kept(self, committee: Int) -> [Int] {
+pub fn Terms.sitting_places(self, committee: Int) -> [Int] {
   if @chamber.committees[committee].appointed is some(row) { row } else { @old_table[committee] }
 }
 

@@ -24,14 +24,14 @@ assert [sum(column) for column in zip(*table)] == [int(cell) for cell in exact_l
 for row, size in zip(table, sizes):
     assert all(abs(n * 10**12 - size * strength) < 10**12 for n, strength in zip(row, strengths))
 
-kept = [c for c in ranking if 2 * sum(table[c][:6]) > sizes[c]]
-assert 0 < len(kept) < 60
-assert kept == [c for c in ranking if government_lines[c][-1] == "yes"]
+won = [c for c in ranking if 2 * sum(table[c][:6]) > sizes[c]]
+assert 0 < len(won) < 60
+assert won == [c for c in ranking if government_lines[c][-1] == "yes"]
 
-# Each majority that was passed over conflicts with the more important ones that were kept.
+# Each majority that was passed over conflicts with the more important ones that were won.
 for rank, c in enumerate(ranking):
-    if c not in kept:
-        assert run("required", [k for k in ranking[:rank] if k in kept] + [c]).returncode == 1
+    if c not in won:
+        assert run("required", [k for k in ranking[:rank] if k in won] + [c]).returncode == 1
 
 listed = [int(line.split()[-1]) for line in refusal_lines(run("required", ranking))[2:]]
 assert len(listed) > 1 and listed == sorted(listed)
