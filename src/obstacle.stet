@@ -27,23 +27,23 @@ pub fn Obstacle.blocks(self, terms: Terms) -> Bool {
 
   prove every table: Table {
     if is_fair(terms, table) and self is :group_over_total(is_member) {
-      table.sum(row => group_places(is_member, row, terms.totals.size))
-        == group_places(is_member, terms.totals, terms.totals.size)
+      table.sum(row => group_places(is_member, row, terms.party_count()))
+        == group_places(is_member, terms.totals, terms.party_count())
     }
   } by {
     if self is :group_over_total(is_member) {
-      group_adds_up(terms, table, is_member, terms.totals.size)
+      group_adds_up(terms, table, is_member, terms.party_count())
     }
   }
 
   committees = terms.chamber.committees
   match self {
     :promise_too_large(c, p) => 0 <= c < committees.size
-      and 0 <= p < terms.totals.size
+      and 0 <= p < terms.party_count()
       and terms.chamber.promised[c][p] > terms.rounded_up(c, p)
     :committee_too_small(c) =>
       0 <= c < committees.size and places_owed(terms, c) > committees[c].size
-    :group_over_total(is_member) => is_member.size == terms.totals.size
+    :group_over_total(is_member) => is_member.size == terms.party_count()
       and fewest_held(terms, is_member) > group_total(terms, is_member)
     :sitting_not_rounded(c, p) => is_sitting_entry(terms, c, p)
       and not terms.rounded_down(c, p) <= terms.sitting_places(c)[p] <= terms.rounded_up(c, p)
@@ -55,7 +55,7 @@ pub fn Obstacle.blocks(self, terms: Terms) -> Bool {
 fn is_sitting_entry(terms: Terms, c: Int, p: Int) -> Bool {
   terms.chamber.committees.get(c) is some(committee)
     and committee.sitting
-    and 0 <= p < terms.totals.size
+    and 0 <= p < terms.party_count()
 }
 
 // To give the government some majorities, a group of parties would have to hold more than their
@@ -67,13 +67,13 @@ pub data Shortage { is_member: List<Bool> }
 pub fn Shortage.blocks(self, terms: Terms, majorities: [Int]) -> Bool {
   claim if result { not is_possible_with(terms, majorities) }
 
-  if @is_member.size != terms.totals.size { return false }
+  if @is_member.size != terms.party_count() { return false }
 
   var held = 0
   for c in 0..terms.chamber.committees.size {
     invariant every table: Table {
       if is_fair_with(terms, majorities, table) {
-        held <= table[..c].sum(row => group_places(@is_member, row, terms.totals.size))
+        held <= table[..c].sum(row => group_places(@is_member, row, terms.party_count()))
       }
     }
 
@@ -88,11 +88,11 @@ pub fn Shortage.blocks(self, terms: Terms, majorities: [Int]) -> Bool {
 
   prove every table: Table {
     if is_fair(terms, table) {
-      table.sum(row => group_places(@is_member, row, terms.totals.size))
-        == group_places(@is_member, terms.totals, terms.totals.size)
+      table.sum(row => group_places(@is_member, row, terms.party_count()))
+        == group_places(@is_member, terms.totals, terms.party_count())
     }
   } by {
-    group_adds_up(terms, table, @is_member, terms.totals.size)
+    group_adds_up(terms, table, @is_member, terms.party_count())
   }
 
   held > group_total(terms, @is_member)
@@ -104,13 +104,13 @@ fn held_for_majority(terms: Terms, is_member: [Bool], committee: Int) -> Int {
   require 0 <= committee < terms.chamber.committees.size
   claim every table: Table {
     if is_fair(terms, table) and rules.controls(terms.chamber, table, committee) {
-      result <= group_places(is_member, table[committee], terms.totals.size)
+      result <= group_places(is_member, table[committee], terms.party_count())
     }
   }
 
   spec needed = smallest_majority(terms.chamber, committee)
   var held = smallest_majority(terms.chamber, committee)
-  for p in 0..terms.totals.size {
+  for p in 0..terms.party_count() {
     invariant every table: Table {
       if is_fair(terms, table) {
         row = table[committee]
@@ -147,7 +147,7 @@ pub fn places_owed(terms: Terms, committee: Int) -> Int {
   }
 
   var owed = 0
-  for p in 0..terms.totals.size {
+  for p in 0..terms.party_count() {
     invariant every row: List<Int> {
       if is_row_allowed_unpromised(terms, committee, row)
           and every done in 0..p { keeps(terms, committee, done, row) } {
@@ -162,7 +162,7 @@ pub fn places_owed(terms: Terms, committee: Int) -> Int {
 }
 
 pub fn group_total(terms: Terms, is_member: [Bool]) -> Int {
-  claim result == group_places(is_member, terms.totals, terms.totals.size)
+  claim result == group_places(is_member, terms.totals, terms.party_count())
 
   var sum = 0
   for p, total in terms.totals {
@@ -178,7 +178,7 @@ pub fn fewest_held(terms: Terms, is_member: [Bool]) -> Int {
     if fills_committees(terms, table) and every c, row in table {
       not rests_on_promises(terms, is_member, c) or keeps_for_group(terms, is_member, c, row)
     } {
-      result <= table.sum(row => group_places(is_member, row, terms.totals.size))
+      result <= table.sum(row => group_places(is_member, row, terms.party_count()))
     }
   }
 
@@ -189,7 +189,7 @@ pub fn fewest_held(terms: Terms, is_member: [Bool]) -> Int {
         not rests_on_promises(terms, is_member, done)
           or keeps_for_group(terms, is_member, done, table[done])
       } {
-        held <= table[..c].sum(row => group_places(is_member, row, terms.totals.size))
+        held <= table[..c].sum(row => group_places(is_member, row, terms.party_count()))
       }
     }
 
@@ -207,7 +207,7 @@ fn lower_bounds(terms: Terms, is_member: [Bool], committee: Int) -> (Int, Int) {
   claim every row: List<Int> {
     if is_row_allowed_unpromised(terms, committee, row)
         and row.sum() == terms.chamber.committees[committee].size {
-      held = group_places(is_member, row, terms.totals.size)
+      held = group_places(is_member, row, terms.party_count())
       result.1 <= held
         and (result.0 <= held or not keeps_for_group(terms, is_member, committee, row))
     }
@@ -215,7 +215,7 @@ fn lower_bounds(terms: Terms, is_member: [Bool], committee: Int) -> (Int, Int) {
 
   spec size = terms.chamber.committees[committee].size
   var owed = 0, left_over: Int = terms.chamber.committees[committee].size
-  for p in 0..terms.totals.size {
+  for p in 0..terms.party_count() {
     invariant every row: List<Int> {
       if is_row_allowed_unpromised(terms, committee, row) {
         held = group_places(is_member, row, p)
@@ -279,7 +279,7 @@ pub fn Obstacle.promises(self, terms: Terms) -> List<(Int, Int)> {
       entries
     }
     :committee_too_small(c) => {
-      entries = binding_promises(terms, c, List.filled(terms.totals.size, true))
+      entries = binding_promises(terms, c, List.filled(terms.party_count(), true))
       prove every table: Table {
         if is_fair_unpromised(terms, table) and keeps_all(terms, entries, table) {
           is_row_allowed_unpromised(terms, c, table[c])
@@ -295,7 +295,7 @@ pub fn Obstacle.promises(self, terms: Terms) -> List<(Int, Int)> {
 
 fn group_promises(terms: Terms, is_member: [Bool]) -> List<(Int, Int)> {
   claim if fewest_held(terms, is_member) returns held
-      and held > group_places(is_member, terms.totals, terms.totals.size) {
+      and held > group_places(is_member, terms.totals, terms.party_count()) {
     every table: Table {
       not (is_fair_unpromised(terms, table) and keeps_all(terms, result, table))
     }
@@ -320,11 +320,11 @@ fn group_promises(terms: Terms, is_member: [Bool]) -> List<(Int, Int)> {
   prove every table: Table {
     if is_fair_unpromised(terms, table) {
       fills_committees(terms, table)
-        and table.sum(row => group_places(is_member, row, terms.totals.size))
-          == group_places(is_member, terms.totals, terms.totals.size)
+        and table.sum(row => group_places(is_member, row, terms.party_count()))
+          == group_places(is_member, terms.totals, terms.party_count())
     }
   } by {
-    group_adds_up(terms, table, is_member, terms.totals.size)
+    group_adds_up(terms, table, is_member, terms.party_count())
   }
 
   entries
@@ -340,7 +340,7 @@ fn binding_promises(terms: Terms, c: Int, is_member: [Bool]) -> List<(Int, Int)>
   }
 
   var entries = List<(Int, Int)>()
-  for p in 0..terms.totals.size {
+  for p in 0..terms.party_count() {
     invariant every table: Table {
       if fills_committees(terms, table) and keeps_all(terms, entries, table) {
         every done in 0..p {
@@ -383,7 +383,7 @@ spec fn group_places(is_member: [Bool], row: [Int], count: Int) -> Int {
 
 // If a table adds up, a group's places on all the committees come to its members' totals.
 proof fn group_adds_up(terms: Terms, table: Table, is_member: [Bool], count: Int) {
-  require is_fair_unpromised(terms, table), 0 <= count <= terms.totals.size
+  require is_fair_unpromised(terms, table), 0 <= count <= terms.party_count()
   claim table.sum(row => group_places(is_member, row, count))
     == group_places(is_member, terms.totals, count)
 

@@ -18,7 +18,7 @@ pub fn Prices.show_closest(self, terms: Terms, majorities: [Int], table: Table) 
   proved require is_fair_with(terms, majorities, table)
   claim if result { is_closest_with(terms, majorities, table) }
 
-  if @parties.size != terms.totals.size or @committees.size != table.size { return false }
+  if @parties.size != terms.party_count() or @committees.size != table.size { return false }
   if @premiums.size != table.size { return false }
   for c, premium in @premiums {
     if premium == 0 { continue }
@@ -86,19 +86,19 @@ proof fn none_is_closer(prices: Prices, terms: Terms, table: Table, other: Table
   require is_fair(terms, table), is_fair(terms, other)
   require every c in 0..table.size { earns_as_much(prices, terms, c, table[c], other[c]) }
   require every c in 0..table.size {
-    every p in 0..terms.totals.size { is_settled(prices, terms, c, p, table[c][p]) }
+    every p in 0..terms.party_count() { is_settled(prices, terms, c, p, table[c][p]) }
   }
 
   claim distance(terms, table) <= distance(terms, other)
 
   rows_are_no_worse(prices, terms, table, other, table.size)
-  worth_is_fixed(prices.parties, terms, table, terms.totals.size)
-  worth_is_fixed(prices.parties, terms, other, terms.totals.size)
+  worth_is_fixed(prices.parties, terms, table, terms.party_count())
+  worth_is_fixed(prices.parties, terms, other, terms.party_count())
 }
 
 // The parties' prices come to the same amount in every fair table.
 proof fn worth_is_fixed(prices: [Int], terms: Terms, table: Table, count: Int) {
-  require is_fair(terms, table), 0 <= count <= terms.totals.size
+  require is_fair(terms, table), 0 <= count <= terms.party_count()
   claim table.sum(row => worth(prices, row, count)) == worth(prices, terms.totals, count)
 
   if count > 0 {
@@ -112,18 +112,18 @@ proof fn rows_are_no_worse(prices: Prices, terms: Terms, table: Table, other: Ta
   require is_fair(terms, table), is_fair(terms, other), 0 <= count <= table.size
   require every c in 0..table.size { earns_as_much(prices, terms, c, table[c], other[c]) }
   require every c in 0..table.size {
-    every p in 0..terms.totals.size { is_settled(prices, terms, c, p, table[c][p]) }
+    every p in 0..terms.party_count() { is_settled(prices, terms, c, p, table[c][p]) }
   }
 
   claim range_list(0, count).sum(c => rules.row_distance(terms.chamber, c, table[c]))
-      - table[..count].sum(row => worth(prices.parties, row, terms.totals.size))
+      - table[..count].sum(row => worth(prices.parties, row, terms.party_count()))
     <= range_list(0, count).sum(c => rules.row_distance(terms.chamber, c, other[c]))
-      - other[..count].sum(row => worth(prices.parties, row, terms.totals.size))
+      - other[..count].sum(row => worth(prices.parties, row, terms.party_count()))
 
   if count > 0 {
     c = count - 1
     rows_are_no_worse(prices, terms, table, other, c)
-    entries_are_no_worse(prices, terms, c, table[c], other[c], terms.totals.size)
+    entries_are_no_worse(prices, terms, c, table[c], other[c], terms.party_count())
   }
 }
 

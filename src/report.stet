@@ -273,10 +273,10 @@ fn distance_line(terms: Terms, table: Table) -> List<Text> {
 
 fn party_distances(terms: Terms, table: Table) -> List<Int> {
   proved require has_shape(terms.chamber, table)
-  claim result.size == terms.totals.size, result.sum() == distance(terms, table)
+  claim result.size == terms.party_count(), result.sum() == distance(terms, table)
   claim every p, sum in result { sum == party_distance(terms.chamber, table, p, table.size) }
 
-  var distances = List.filled(terms.totals.size, 0)
+  var distances = List.filled(terms.party_count(), 0)
   for c, row in table {
     invariant every p, sum in distances { sum == party_distance(terms.chamber, table, p, c) }
     invariant distances.sum()

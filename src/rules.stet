@@ -158,7 +158,7 @@ pub fn margin(chamber: Chamber, table: Table, committee: Int) -> Int {
 
 // What a party could complain of never happens in a fair table.
 pub proof fn no_party_is_cheated(terms: Terms, table: Table, c: Int, p: Int) {
-  require is_fair(terms, table), 0 <= c < table.size, 0 <= p < terms.totals.size
+  require is_fair(terms, table), 0 <= c < table.size, 0 <= p < terms.party_count()
 
   spec places = table[c][p]
   spec size = terms.chamber.committees[c].size

@@ -45,7 +45,7 @@ type Edge = choice(Int) | onto_bench(Int) | off_bench(Int)
 
 // Returns the table with the prices that vouch for it, or fails with an Obstacle.
 pub fn closest_table(terms: Terms) -> (Table, Prices) {
-  var draft = Draft { table: [], choices: [], party_count: terms.totals.size }
+  var draft = Draft { table: [], choices: [], party_count: terms.party_count() }
   for c in 0..terms.shares.size { draft.add_committee(terms, c) }
 
   var excess =
@@ -69,7 +69,7 @@ pub fn closest_table(terms: Terms) -> (Table, Prices) {
 // Returns the closest table that has these majorities, with the prices that vouch for it, or fails
 // with a Shortage. `start` has to be the closest table that has some of them, or none of them.
 pub fn closest_with(terms: Terms, majorities: [Int], start: Table) -> (Table, Prices) {
-  var draft = Draft { table: copy start, choices: [], party_count: terms.totals.size }
+  var draft = Draft { table: copy start, choices: [], party_count: terms.party_count() }
   for c, row in start {
     var choices = open_choices(terms, c)
     for edit choice in choices {
@@ -134,14 +134,14 @@ fn Draft.prices(self) -> Prices {
 // none, so no route passes through it.
 fn open_choices(terms: Terms, c: Int) -> List<Choice> {
   var choices = List<Choice>()
-  for p in 0..terms.totals.size {
+  for p in 0..terms.party_count() {
     least = rules.least(terms, c, p)
     most = rules.most(terms, c, p)
     if least >= most { continue }
 
     distance = terms.gap(c, p, most) - terms.gap(c, p, least)
     changes = if terms.old_table[c][p] >= most { -1 } else { 1 }
-    source = terms.totals.size + c
+    source = terms.party_count() + c
     choices.push(Choice { committee: c, party: p, source, cost: Cost { distance, changes } })
   }
 

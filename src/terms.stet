@@ -169,6 +169,8 @@ pub fn Terms.with_sitting(self, sitting: [Int]) -> Terms {
   Terms { ..self, chamber: @chamber.with_sitting(sitting) }
 }
 
+pub fn Terms.party_count(self) -> Int { @totals.size }
+
 // The places that a committee keeps if it's sitting: those in its record, or else its old ones.
 pub fn Terms.sitting_places(self, committee: Int) -> [Int] {
   if @chamber.committees[committee].appointed is some(row) { row } else { @old_table[committee] }
