@@ -240,12 +240,6 @@ pub fn Chamber.read(text: [u8]) -> Chamber {
   }
 }
 
-// A name as it's written among others, so that a comma in it can't be taken for its end.
-pub fn as_list_item(name: Str) -> Text {
-  if not name.has(',') and not name.has('"') { return name }
-  "\"" + name.replace("\"", "\"\"") + "\""
-}
-
 // The positions of the committees that already sit, in the file's order.
 pub fn Chamber.sitting(self) -> List<Int> {
   claim every c in result { 0 <= c < @committees.size }

@@ -1,6 +1,6 @@
 // Tells the whip's office why there's no new table.
-import unicode
-import ./chamber { Table, as_list_item }
+import ./chamber { Table }
+import ./display { as_list_item, printable }
 import ./majorities
 import ./obstacle { Obstacle, fewest_held, group_total, places_owed }
 import ./rounding
@@ -70,7 +70,7 @@ fn blame_sitting(terms: Terms) -> Text {
   marked = terms.with_sitting(listed)
   proof sitting.marks_decide(marked, terms, listed)
   lines.append(consequence(marked))
-  "{blames_sitting}\n" + printable(lines)
+  "{blames_sitting}\n" + printable(lines).trim_suffix("\n")
 }
 
 // What goes wrong if the sitting committees are left alone.
@@ -94,10 +94,10 @@ pub fn explain(terms: Terms, obstacle: Obstacle) -> Text {
   proof promises_only_narrow(unpromised, terms, [])
 
   _ = rounding.new_table(unpromised) catch deeper {
-    return "{blames_totals}\n" + printable([reason(unpromised, deeper)])
+    return "{blames_totals}\n" + printable([reason(unpromised, deeper)]).trim_suffix("\n")
   }
 
-  "{blames_promises}\n" + printable(obstacle_lines(terms, obstacle))
+  "{blames_promises}\n" + printable(obstacle_lines(terms, obstacle)).trim_suffix("\n")
 }
 
 fn obstacle_lines(terms: Terms, obstacle: Obstacle) -> List<Text> {
@@ -119,7 +119,7 @@ pub fn explain_majorities(terms: Terms, closest: Table) -> Text {
   proved require not is_possible_with(terms, terms.chamber.government.required)
   claim result.starts_with(blames_majorities)
 
-  "{blames_majorities}\n" + printable(conflict_lines(terms, closest))
+  "{blames_majorities}\n" + printable(conflict_lines(terms, closest)).trim_suffix("\n")
 }
 
 fn conflict_lines(terms: Terms, closest: Table) -> List<Text> {
@@ -143,12 +143,6 @@ fn conflict_lines(terms: Terms, closest: Table) -> List<Text> {
 // Unlike `with_noun`, this writes no commas, so that figures look as they do in the tables.
 fn as_count(places: Int) -> Text {
   if places == 1 { "1 place" } else { "{places} places" }
-}
-
-// As a table of one column, the lines have their names shown as they are in the report.
-fn printable(lines: [Text]) -> Text {
-  rows: List<List<Text>> = lines.map(line => [line])
-  unicode.format_table(rows, []).trim_suffix("\n")
 }
 
 fn are_possible_unpromised(terms: Terms, committees: [Int]) -> Bool {

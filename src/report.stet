@@ -1,6 +1,7 @@
 // Lays out the tables for the whip's office to read.
 import unicode
-import ./chamber { Chamber, Table, as_list_item }
+import ./chamber { Chamber, Table }
+import ./display { as_list_item, printable }
 import ./exchanges { Exchange, is_needed, lead_to }
 import ./majorities
 import ./report_rules {
@@ -58,9 +59,7 @@ fn sitting_line(chamber: Chamber) -> Text {
   sitting = chamber.committees.filter(committee => committee.sitting)
   names = sitting.map(committee => as_list_item(committee.name))
   if names.is_empty() { return "" }
-
-  // As a table of one cell, the line has its control characters treated as they are in the others.
-  unicode.format_table([["Already sitting: " + names.join(", ")]], [])
+  printable(["Already sitting: " + names.join(", ")])
 }
 
 // If there's a government, the report ends with a blank line and its section.
