@@ -304,3 +304,39 @@ test message {
   :twice_in_record("Art", "Red")          => "the appointed places on Art name the party Red twice"
   :record_does_not_add_up("Art", 1200)    => "the appointed places on Art don't add up to its size of 1200"
 }
+
+// Each pair is a piece of a good file, and a mistake to put in its place.
+const mistakes_in_order: List<(Text, Text)> = [
+  (`"places": 1`, `"places": -1`),
+  (`"strength": 5`, `"strength": 1000000000000`),
+  (`"size": 3`, `"size": 1000000`),
+  (`"name": "Green"`, `"name": "red"`),
+  (`"name": "Art"`, `"name": "finance"`),
+  (`"party": "Red"`, `"party": "Blue"`),
+  (`"committee": "Finance"`, `"committee": "Sport"`),
+  (`"parties": ["Red"]`, `"parties": ["Blue"]`),
+  (`"wanted": ["Finance"]`, `"wanted": ["Sport"]`),
+  (`"sitting": true`, `"sitting": false`),
+  (`{"Red": 2`, `{"Blue": 0, "Red": 2`),
+  (`"size": 2`, `"size": 1`),
+]
+
+fn message_with(mistakes: [(Text, Text)]) -> Text {
+  var file = """
+    \{"government": \{"wanted": ["Finance"], "parties": ["Red"]},
+     "promises": [\{"committee": "Finance", "party": "Red", "places": 1}],
+     "committees": [\{"name": "Health", "size": 2, "sitting": true, "appointed": \{"Red": 2}},
+                    \{"name": "Finance", "size": 3}, \{"name": "Art", "size": 4}],
+     "parties": [\{"name": "Red", "strength": 5}, \{"name": "Green", "strength": 2}]}
+    """
+  for (good, bad) in mistakes { file = file.replace(good, bad) }
+  _ = Chamber.read(file) catch mistake { return message(mistake) }
+  "none"
+}
+
+test "of several mistakes, the same one is reported, wherever it is in the file" {
+  at = each(0..mistakes_in_order.size)
+  alone = message_with(mistakes_in_order[at..at + 1])
+  expect message_with(mistakes_in_order[at..]) == alone
+  expect message_with(mistakes_in_order[at + 1..]) != alone
+}
