@@ -2,10 +2,11 @@
 // them in JSON.
 import json { Json }
 import unicode
+import ./mistake { Kind, Mistake }
 
 // Shares are exact multiples of 1 / total strength. These limits keep their numerators in an Int.
-const max_strength = 1_000_000_000_000
-const max_places = 1_000_000
+pub const max_strength = 1_000_000_000_000
+pub const max_places = 1_000_000
 
 pub type Strength = Int where 0 <= it <= max_strength
 pub type Places = Int where 0 <= it <= max_places
@@ -56,52 +57,6 @@ pub type Chamber {
   }
   claim every c in @government.required { 0 <= c < @committees.size }
   claim every c in @government.wanted { 0 <= c < @committees.size }
-
-pub type Mistake =
-  | malformed(json.Error)
-  | no_strength
-  | too_much_strength
-  | too_many_places
-  | listed_twice(Text)
-  | unknown_party(Text)
-  | unknown_committee(Text)
-  | promised_twice(party: Text, committee: Text)
-  | empty_government
-  | unknown_in_government(kind: Kind, name: Text)
-  | twice_in_government(kind: Kind, name: Text)
-  | appointed_but_not_sitting(committee: Text)
-  | unknown_in_record(committee: Text, party: Text)
-  | twice_in_record(committee: Text, party: Text)
-  | record_does_not_add_up(committee: Text, size: Places)
-
-pub type Kind = party | committee
-
-pub Mistake is Shown {
-  fn text(self) -> LogLine {
-    match self {
-      :malformed(error) => "{error}"
-      :no_strength => "no party has any strength"
-      :too_much_strength => "the strengths add up to more than {max_strength}"
-      :too_many_places => "the committees have more than {max_places} places in all"
-      :listed_twice(name) => "{name} is listed twice"
-      :unknown_party(name) => "a promise names the party {name}, which isn't listed"
-      :unknown_committee(name) => "a promise names the committee {name}, which isn't listed"
-      :promised_twice(party, committee) => "{party} has two promises on {committee}"
-      :empty_government => "the government has no parties"
-      :unknown_in_government(kind, name) =>
-        "the government names the {kind.name} {name}, which isn't listed"
-      :twice_in_government(kind, name) => "the government names the {kind.name} {name} twice"
-      :appointed_but_not_sitting(committee) =>
-        "the committee {committee} has appointed places, but isn't marked as sitting"
-      :unknown_in_record(committee, party) =>
-        "the appointed places on {committee} name the party {party}, which isn't listed"
-      :twice_in_record(committee, party) =>
-        "the appointed places on {committee} name the party {party} twice"
-      :record_does_not_add_up(committee, size) =>
-        "the appointed places on {committee} don't add up to its size of {size}"
-    }
-  }
-}
 
 // The chamber has the file's parties and committees, in order, and just the file's records,
 // promises and government.
@@ -278,9 +233,10 @@ fn promised_places(listing: Listing) -> Table {
       }
     }
 
-    party = parties.get(key_of(promise.party)) else fail Mistake.unknown_party(promise.party)
+    party =
+      parties.get(key_of(promise.party)) else fail Mistake.unknown_in_promise(:party, promise.party)
     committee = committees.get(key_of(promise.committee))
-      else fail Mistake.unknown_committee(promise.committee)
+      else fail Mistake.unknown_in_promise(:committee, promise.committee)
 
     prove every c in 0..listing.committees.size {
       every p in 0..listing.parties.size {
@@ -346,6 +302,7 @@ fn appointed_places(
     party =
       known.get(key_of(entry.key)) else fail Mistake.unknown_in_record(committee.name, entry.key)
     if not seen.add(party) { fail Mistake.twice_in_record(committee.name, entry.key) }
+
     row[party] = entry.value
   }
 

@@ -55,8 +55,14 @@ test "a second promise is refused, even if it's spelled differently or the first
 
 test "a promise has to name one listed entry" {
   promise = `{"party": "Red", "committee": "Finance", "places": 1}`
-  expect read_lists(promises: promise.replace("Red", "Blue")) fails :unknown_party("Blue")
-  expect read_lists(promises: promise.replace("Finance", "Art")) fails :unknown_committee("Art")
+  expect read_lists(promises: promise.replace("Red", "Blue")) fails :unknown_in_promise(
+    :party,
+    "Blue",
+  )
+  expect read_lists(promises: promise.replace("Finance", "Art")) fails :unknown_in_promise(
+    :committee,
+    "Art",
+  )
   expect read_lists(promises: "{promise}, {promise}") fails :promised_twice("Red", "Finance")
 }
 
@@ -286,25 +292,6 @@ test "a misspelled or null field can't drop a majority unnoticed" {
   expect read_with_government(text) fails :malformed(_)
 }
 
-fn message(mistake: Mistake) -> Text { "{mistake}" }
-
-test message {
-  :no_strength                            => "no party has any strength"
-  :too_much_strength                      => "the strengths add up to more than 1000000000000"
-  :too_many_places                        => "the committees have more than 1000000 places in all"
-  :listed_twice("Red")                    => `"Red" is listed twice`
-  :unknown_party("Blue")                  => "a promise names the party Blue, which isn't listed"
-  :unknown_committee("Art")               => "a promise names the committee Art, which isn't listed"
-  :promised_twice("Red", "Art")           => `"Red" has two promises on Art`
-  :empty_government                       => "the government has no parties"
-  :unknown_in_government(:party, "Blue")  => "the government names the party Blue, which isn't listed"
-  :twice_in_government(:committee, "Art") => "the government names the committee Art twice"
-  :appointed_but_not_sitting("Art")       => "the committee Art has appointed places, but isn't marked as sitting"
-  :unknown_in_record("Art", "Blue")       => "the appointed places on Art name the party Blue, which isn't listed"
-  :twice_in_record("Art", "Red")          => "the appointed places on Art name the party Red twice"
-  :record_does_not_add_up("Art", 1200)    => "the appointed places on Art don't add up to its size of 1200"
-}
-
 // Each pair is a piece of a good file, and a mistake to put in its place.
 const mistakes_in_order: List<(Text, Text)> = [
   (`"places": 1`, `"places": -1`),
@@ -330,7 +317,7 @@ fn message_with(mistakes: [(Text, Text)]) -> Text {
      "parties": [\{"name": "Red", "strength": 5}, \{"name": "Green", "strength": 2}]}
     """
   for (good, bad) in mistakes { file = file.replace(good, bad) }
-  _ = Chamber.read(file) catch mistake { return message(mistake) }
+  _ = Chamber.read(file) catch e { return "{e}" }
   "none"
 }
 

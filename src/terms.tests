@@ -1,3 +1,4 @@
+import ./mistake { Mistake }
 import ./model { Case }
 import ./samples { file_of, terms_of }
 
@@ -34,7 +35,7 @@ test "the old module's figures always pass" (first: u8, others: [u8; 4], small_s
   strengths = [Int(first) + 1] + others.map(strength => Int(strength))
   sizes = small_sizes.map(size => Int(size))
   if sizes.sum() > 1_000_000 {
-    expect terms_of(Case(strengths, sizes)) fails chamber.Mistake.too_many_places
+    expect terms_of(Case(strengths, sizes)) fails Mistake.too_many_places
   } else {
     expect terms_of(Case(strengths, sizes)).totals.sum() == sizes.sum()
   }
