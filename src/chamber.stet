@@ -1,8 +1,8 @@
 // The parties, the committees, the promised places and the government, as the whip's office lists
 // them in JSON.
 import json { Json }
-import unicode
 import ./mistake { Kind, Mistake }
+import ./names { Index, Name, is_same_name }
 
 // Shares are exact multiples of 1 / total strength. These limits keep their numerators in an Int.
 pub const max_strength = 1_000_000_000_000
@@ -10,8 +10,6 @@ pub const max_places = 1_000_000
 
 pub type Strength = Int where 0 <= it <= max_strength
 pub type Places = Int where 0 <= it <= max_places
-
-type Name = Text where not key_of(it).is_empty(), "can't be blank"
 
 pub data Party { name: Name, strength: Strength }
 
@@ -149,28 +147,15 @@ spec fn is_for(promise: Promise, listing: Listing, c: Int, p: Int) -> Bool {
     and is_same_name(promise.party, listing.parties[p].name)
 }
 
-// Names match if they have the same key. The invisible characters go first, since they could hide
-// an outer space, or part a letter from its accent.
-fn key_of(name: Str) -> Text {
-  visible = name.char_list().filter(c => not unicode.is_default_ignorable(c))
-  unicode.name_key(Text.from_chars(visible).replace("\u{a0}", " "))
+// The names that the rest of the file may refer to.
+data Known { parties: Index, committees: Index }
+
+spec fn are_listed_in(known: Known, listing: Listing) -> Bool {
+  known.parties.names == listing.parties.map(party => party.name)
+    and known.committees.names == listing.committees.map(committee => committee.name)
 }
 
-spec fn is_same_name(a: Text, b: Text) -> Bool { key_of(a) == key_of(b) }
-
-// Adding an invisible character anywhere in a name never changes what it matches.
-pub proof fn invisible_characters_are_ignored(
-  name: Text,
-  pasted: Text,
-  at: Int,
-  added: Char,
-  other: Text,
-) {
-  require unicode.is_default_ignorable(added), 0 <= at <= name.char_list().size
-  require pasted.char_list() == name.char_list()[..at] + [added] + name.char_list()[at..]
-  claim is_same_name(pasted, other) == is_same_name(name, other)
-}
-
+// If the file has several mistakes, the order of these steps decides which one is reported.
 pub fn Chamber.read(text: [u8]) -> Chamber {
   claim if succeeds { is_read_from(result, text) }
 
@@ -183,9 +168,15 @@ pub fn Chamber.read(text: [u8]) -> Chamber {
     fail Mistake.too_many_places
   }
 
-  promised = promised_places(listing)
-  government = read_government(listing)
-  committees = read_committees(listing)
+  // Making these refuses a name that's listed twice.
+  known = Known {
+    parties: Index(listing.parties.map(party => party.name)),
+    committees: Index(listing.committees.map(committee => committee.name)),
+  }
+
+  promised = read_promises(listing, known)
+  government = read_government(listing, known)
+  committees = read_committees(listing, known)
   Chamber {
     parties: listing.parties,
     committees,
@@ -215,11 +206,9 @@ pub fn Chamber.without_promises(self) -> Chamber {
   Chamber { ..self, promised: List.filled(@committees.size, List.filled(@parties.size, 0)) }
 }
 
-fn promised_places(listing: Listing) -> Table {
+fn read_promises(listing: Listing, known: Known) -> Table {
+  proved require are_listed_in(known, listing)
   claim if succeeds { holds_promises(listing, listing.promises, result) }
-
-  parties = positions_by_name(listing.parties.map(party => party.name))
-  committees = positions_by_name(listing.committees.map(committee => committee.name))
 
   var promised = List.filled(listing.committees.size, List.filled(listing.parties.size, 0))
   var seen = Set<(Int, Int)>()
@@ -234,8 +223,8 @@ fn promised_places(listing: Listing) -> Table {
     }
 
     party =
-      parties.get(key_of(promise.party)) else fail Mistake.unknown_in_promise(:party, promise.party)
-    committee = committees.get(key_of(promise.committee))
+      known.parties.find(promise.party) else fail Mistake.unknown_in_promise(:party, promise.party)
+    committee = known.committees.find(promise.committee)
       else fail Mistake.unknown_in_promise(:committee, promise.committee)
 
     prove every c in 0..listing.committees.size {
@@ -255,7 +244,8 @@ fn promised_places(listing: Listing) -> Table {
   promised
 }
 
-fn read_committees(listing: Listing) -> List<Committee> {
+fn read_committees(listing: Listing, known: Known) -> List<Committee> {
+  proved require are_listed_in(known, listing)
   claim if succeeds {
     holds_committees(listing.parties, listing.committees, result)
   }
@@ -273,7 +263,7 @@ fn read_committees(listing: Listing) -> List<Committee> {
 
     if listed.appointed is some(record) {
       if not listed.sitting { fail Mistake.appointed_but_not_sitting(listed.name) }
-      committee.appointed = appointed_places(listing.parties, listed, record.entry_list())
+      committee.appointed = read_record(listing, known, listed, record.entry_list())
     }
 
     committees.push(committee)
@@ -282,25 +272,26 @@ fn read_committees(listing: Listing) -> List<Committee> {
   committees
 }
 
-fn appointed_places(
-  parties: [Party],
+fn read_record(
+  listing: Listing,
+  known: Known,
   committee: ListedCommittee,
   entries: [MapEntry<Text, Count>],
 ) -> List<Int> {
-  claim if succeeds { holds_record(parties, entries, result) }
+  proved require are_listed_in(known, listing)
+  claim if succeeds { holds_record(listing.parties, entries, result) }
 
-  known = positions_by_name(parties.map(party => party.name))
-  var row = List.filled(parties.size, 0), seen = Set<Int>()
+  var row = List.filled(listing.parties.size, 0), seen = Set<Int>()
   for at, entry in entries {
-    invariant holds_record(parties, entries[..at], row)
+    invariant holds_record(listing.parties, entries[..at], row)
     invariant every earlier in entries[..at] {
-      every p, party in parties {
+      every p, party in listing.parties {
         if is_same_name(earlier.key, party.name) { seen.has(p) }
       }
     }
 
     party =
-      known.get(key_of(entry.key)) else fail Mistake.unknown_in_record(committee.name, entry.key)
+      known.parties.find(entry.key) else fail Mistake.unknown_in_record(committee.name, entry.key)
     if not seen.add(party) { fail Mistake.twice_in_record(committee.name, entry.key) }
 
     row[party] = entry.value
@@ -313,51 +304,29 @@ fn appointed_places(
   row
 }
 
-fn read_government(listing: Listing) -> Government {
+fn read_government(listing: Listing, known: Known) -> Government {
+  proved require are_listed_in(known, listing)
   claim if succeeds { holds_government(listing, result) }
 
   listed = listing.government else return Government {}
   if listed.parties.is_empty() { fail Mistake.empty_government }
 
-  parties = positions_of(:party, listed.parties, listing.parties.map(party => party.name))
-  committees = listing.committees.map(committee => committee.name)
+  parties = positions_of(:party, listed.parties, known.parties)
 
   // The two lists are read as one, since a committee can't be in both.
-  asked = positions_of(:committee, listed.required + listed.wanted, committees)
+  asked = positions_of(:committee, listed.required + listed.wanted, known.committees)
   count = listed.required.size
   Government { parties, required: asked[..count], wanted: asked[count..] }
 }
 
-fn positions_of(kind: Kind, names: [Text], listed: [Name]) -> List<Int> {
-  claim if succeeds { are_positions_of(names, listed, result) }
+fn positions_of(kind: Kind, names: [Text], known: Index) -> List<Int> {
+  claim if succeeds { are_positions_of(names, known.names, result) }
 
-  known = positions_by_name(listed)
   var positions = List<Int>()
   for name in names {
-    position = known.get(key_of(name)) else fail Mistake.unknown_in_government(kind, name)
+    position = known.find(name) else fail Mistake.unknown_in_government(kind, name)
     if positions.has(position) { fail Mistake.twice_in_government(kind, name) }
     positions.push(position)
-  }
-
-  positions
-}
-
-fn positions_by_name(names: [Name]) -> Map<Text, Int> {
-  claim if succeeds {
-    every position, name in names { result.get(key_of(name)) == position }
-  }
-
-  claim if succeeds {
-    every key, position in result {
-      0 <= position < names.size and key_of(names[position]) == key
-    }
-  }
-
-  var positions = Map<Text, Int>()
-  for position, name in names {
-    key = key_of(name)
-    if positions.has(key) { fail Mistake.listed_twice(name) }
-    positions[key] = position
   }
 
   positions

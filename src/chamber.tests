@@ -1,4 +1,5 @@
 import random
+import unicode
 import ./model { Case }
 import ./samples { file_of }
 
