@@ -1,13 +1,15 @@
 // fair-shares FILE
 //
-// Reads a chamber's parties, committees, promises and government, and prints the exact shares, the
-// old table, the new one, the exchanges between them and the government's majorities.
+// Reads a chamber's parties, committees, promises and government, and which committees already sit.
+// Prints the exact shares, the old table, the new one, the sitting committees, the exchanges
+// between the tables and the government's majorities, or else says why there can be no new table.
 import cli
 import glue
 import io
-import ./chamber { Chamber, Table, is_read_from }
+import ./chamber { Table }
 import ./majorities { is_best }
 import ./obstacle { Obstacle }
+import ./reader { is_read_from, read_chamber }
 import ./refusal
 import ./report
 import ./rounding
@@ -98,7 +100,7 @@ fn main() -> u8 {
 
   options = cli.read<Options>("fair-shares") catch e { return cli.report(e) }
   text = io.read(options.file.path()) catch e { return io.report(2, "fair-shares: {e}") }
-  house = Chamber.read(text) catch e { return io.report(2, "fair-shares: {options.file}: {e}") }
+  house = read_chamber(text) catch e { return io.report(2, "fair-shares: {options.file}: {e}") }
   agreed = Terms.ask_old_module(house) catch e {
     return match e {
       glue.LibraryError(error) => io.report(4, "fair-shares: the old module failed: {error}")

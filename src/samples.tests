@@ -1,11 +1,12 @@
 // Builds chambers for tests. The parties are A, B, C and so on, and the committees C1, C2, C3.
 import json { Json }
 import random
-import ./chamber { Chamber, Table }
+import ./chamber { Table }
 import ./majorities
 import ./model { Case }
 import ./obstacle { Obstacle }
 import ./old_module { Figures, OldModule }
+import ./reader { read_chamber }
 import ./rounding
 import ./terms { Terms }
 
@@ -71,7 +72,7 @@ fn file_government(case: Case, names: Names) -> FileGovernment? {
 
 // The figures come from the real Python module.
 pub fn terms_of(case: Case, names: Names = Names {}) -> Terms {
-  Terms.ask_old_module(Chamber.read(file_of(case, names)))
+  Terms.ask_old_module(read_chamber(file_of(case, names)))
 }
 
 // The table that would be published, if any.
@@ -94,7 +95,7 @@ pub fn draw(source: Source, seed: Int) -> (Case, Terms) {
     table,
   }
 
-  (case, Terms.check(Chamber.read(file_of(case)), figures))
+  (case, Terms.check(read_chamber(file_of(case)), figures))
 }
 
 // Whether the sitting committees all have bare marks, or most have a record of their places.

@@ -1,11 +1,12 @@
 import ./mistake { Mistake }
 import ./model { Case }
+import ./reader { read_chamber }
 import ./samples { file_of, terms_of }
 
 fn check_changed(change: fn(edit Figures)) -> Terms {
   var figures = OldModule.calculate([2, 1], [3, 4])
   change(edit figures)
-  Terms.check(Chamber.read(file_of(Case([2, 1], [3, 4]))), figures)
+  Terms.check(read_chamber(file_of(Case([2, 1], [3, 4]))), figures)
 }
 
 test "the old module's figures are kept" {

@@ -11,7 +11,7 @@ fn read_lists(
   committees: Str = two_committees,
   promises: Str = "",
 ) -> Chamber {
-  Chamber.read(
+  read_chamber(
     "\{\"parties\": [{parties}], \"committees\": [{committees}], \"promises\": [{promises}]}"
   )
 }
@@ -37,7 +37,7 @@ test "promises are read in any order, from a chamber of any shape" (seed: u64) {
   }
 
   rng.shuffle(edit promises)
-  expect Chamber.read(file_of(Case(strengths, sizes, promises))).promised == expected
+  expect read_chamber(file_of(Case(strengths, sizes, promises))).promised == expected
 }
 
 test "a promise for a name that's both a party and a committee finds each of them" {
@@ -122,7 +122,7 @@ fn read_pasted(file: Str, invisible: [Char], edit rng: random.Rng) -> Chamber {
     text.add(if at % 2 == 0 { "{part}" } else { pasted(part, invisible, edit rng) })
   }
 
-  Chamber.read(text)
+  read_chamber(text)
 }
 
 test "invisible characters never change what a name matches, wherever it's used" {
@@ -167,9 +167,9 @@ test "the sums have to be in range" {
 
 test "a misspelled or repeated field can't drop the promises unnoticed" {
   start = `{"parties": [{"name": "Red", "strength": 1}], "committees": [], `
-  expect Chamber.read(start + `"promises": []}`).promised == []
-  expect Chamber.read(start + `"promised": []}`) fails :malformed(_)
-  expect Chamber.read(start + `"promises": [], "promises": []}`) fails :malformed(_)
+  expect read_chamber(start + `"promises": []}`).promised == []
+  expect read_chamber(start + `"promised": []}`) fails :malformed(_)
+  expect read_chamber(start + `"promises": [], "promises": []}`) fails :malformed(_)
 }
 
 fn read_with_mark(mark: Str) -> Chamber {
@@ -239,7 +239,7 @@ test "a malformed record isn't taken for a bare mark" {
 }
 
 fn read_with_government(government: Str) -> Government {
-  Chamber.read(
+  read_chamber(
     "\{\"parties\": [{two_parties}], \"committees\": [{two_committees}], "
       + "\"government\": {government}}"
   ).government
@@ -318,7 +318,7 @@ fn message_with(mistakes: [(Text, Text)]) -> Text {
      "parties": [\{"name": "Red", "strength": 5}, \{"name": "Green", "strength": 2}]}
     """
   for (good, bad) in mistakes { file = file.replace(good, bad) }
-  _ = Chamber.read(file) catch e { return "{e}" }
+  _ = read_chamber(file) catch e { return "{e}" }
   "none"
 }
 
