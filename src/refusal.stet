@@ -46,9 +46,10 @@ pub fn explain_marked(terms: Terms) -> Text {
 
   unmarked = terms.with_sitting([])
   proof sitting.marks_decide(unmarked, terms, [])
-  closest = rounding.new_table(unmarked) catch obstacle { return explain(unmarked, obstacle) }
-  if rounding.with_majorities(unmarked, unmarked.chamber.government.required, closest) is none {
-    return explain_majorities(unmarked, closest)
+  match rounding.find_setback(unmarked, unmarked.chamber.government.required) {
+    some(:no_fair_table(obstacle)) => return explain(unmarked, obstacle)
+    some(:no_majorities(closest)) => return explain_majorities(unmarked, closest)
+    none => {}
   }
 
   if are_possible_unpromised(terms, terms.chamber.government.required) {
@@ -150,8 +151,7 @@ fn are_possible_unpromised(terms: Terms, committees: [Int]) -> Bool {
 
   unpromised = terms.without_promises()
   proof promises_only_narrow(unpromised, terms, committees)
-  closest = rounding.new_table(unpromised) catch Obstacle(_) { return false }
-  rounding.with_majorities(unpromised, committees, closest) is not none
+  rounding.find_setback(unpromised, committees) is none
 }
 
 // Giving up the promises lets in just the tables that broke them, and alters no majority.

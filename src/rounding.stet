@@ -1,5 +1,6 @@
 // Makes the new table. The search proposes it, and a proved check decides.
 import ./chamber { Table }
+import ./obstacle { Obstacle }
 import ./prices { Prices }
 import ./rules { distance, is_closest_with, is_fair, is_fair_with, is_impossible, is_possible_with }
 import ./search
@@ -15,6 +16,7 @@ pub fn new_table(terms: Terms) -> Table {
   }
 
   claim if fails { is_impossible(terms) }
+  claim if fails Obstacle(obstacle) { obstacle.blocks(terms) }
 
   (table, prices) = search.closest_table(terms) catch obstacle {
     if not obstacle.blocks(terms) { panic("the search gave up without a good reason") }
@@ -44,6 +46,30 @@ pub fn with_majorities(terms: Terms, majorities: [Int], start: Table) -> Table? 
 
   insist_on_closest(terms, majorities, table, prices)
   table
+}
+
+// Where the search for a table with some majorities stopped. If it's the majorities that failed,
+// `closest` is the table that would be chosen without them.
+pub type Setback = no_fair_table(Obstacle) | no_majorities(closest: Table)
+
+// There's no table with these majorities, and the setback is the right one.
+pub spec fn is_setback(setback: Setback, terms: Terms, majorities: [Int]) -> Bool {
+  not is_possible_with(terms, majorities) and match setback {
+    :no_fair_table(obstacle) => is_impossible(terms) and obstacle.blocks(terms)
+    :no_majorities(_) => not is_impossible(terms)
+  }
+}
+
+// Is there a fair table with these majorities? This returns none if there is.
+pub fn find_setback(terms: Terms, majorities: [Int]) -> Setback? {
+  claim if result is some(setback) {
+    is_setback(setback, terms, majorities)
+  } else {
+    is_possible_with(terms, majorities)
+  }
+
+  closest = new_table(terms) catch obstacle { return :no_fair_table(obstacle) }
+  if with_majorities(terms, majorities, closest) is none { :no_majorities(closest) } else { none }
 }
 
 fn insist_on_closest(terms: Terms, majorities: [Int], table: Table, prices: Prices) {

@@ -1,5 +1,4 @@
 import random
-import ./obstacle { Obstacle }
 import ./samples { Source, draw, terms_of }
 import ./model { Case }
 
@@ -90,6 +89,7 @@ test "a table with majorities is the best that has them, and is only refused if 
     asked = case.required + case.wanted
     for count in 0..=asked.size {
       having = case.having(fair, asked[..count])
+      expect (find_setback(terms, asked[..count]) is none) == not having.is_empty()
       table = with_majorities(terms, asked[..count], closest) else {
         expect having.is_empty()
         refused += 1

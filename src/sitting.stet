@@ -96,8 +96,7 @@ fn can_leave_alone(terms: Terms, committees: [Int]) -> Bool {
 
   marked = terms.with_sitting(committees)
   proof marks_decide(marked, terms, committees)
-  closest = rounding.new_table(marked) catch Obstacle(_) { return false }
-  rounding.with_majorities(marked, marked.chamber.government.required, closest) is not none
+  rounding.find_setback(marked, marked.chamber.government.required) is none
 }
 
 // These are sitting committees, in the chamber's order. They can't all be left alone, but they
