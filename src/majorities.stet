@@ -199,69 +199,3 @@ pub fn verdict(terms: Terms, table: Table, closest: Table, c: Int) -> Verdict {
   if not terms.chamber.government.wanted.has(c) { return :no }
   if with_majorities(terms, [c], closest) is none { :impossible } else { :outranked }
 }
-
-// These are required committees, in the chamber's order. They can't all be had, but they could be
-// if any one were left out.
-pub spec fn is_conflict(terms: Terms, committees: [Int]) -> Bool {
-  (every c in committees { terms.chamber.government.required.has(c) })
-    and is_rising(committees)
-    and not is_possible_with(terms, committees)
-    and every c in committees { is_possible_without(terms, committees, c) }
-}
-
-pub spec fn is_rising(numbers: [Int]) -> Bool {
-  every at, number in numbers {
-    every earlier in 0..at { numbers[earlier] < number }
-  }
-}
-
-spec fn is_possible_without(terms: Terms, committees: [Int], left_out: Int) -> Bool {
-  any table: Table {
-    is_fair(terms, table)
-      and every c in committees { c == left_out or controls(terms.chamber, table, c) }
-  }
-}
-
-// Leaves out each required committee in turn, for good if the rest still can't be had.
-pub fn conflict(terms: Terms, closest: Table) -> List<Int> {
-  proved require not is_possible_with(terms, terms.chamber.government.required)
-  claim is_conflict(terms, result)
-
-  count = terms.chamber.committees.size
-  committees = List.filled_by(count, c => c)
-  var listed = committees.filter(c => terms.chamber.government.required.has(c))
-  prove every c in terms.chamber.government.required { committees[c] == c }
-  proof fewer_are_possible(terms, terms.chamber.government.required, listed)
-  for c in reverse 0..count {
-    invariant every k in listed { terms.chamber.government.required.has(k) }
-    invariant is_rising(listed)
-
-    // Those that are left still conflict, and each one that's been tried is needed for that.
-    invariant not is_possible_with(terms, listed)
-    invariant every k in listed { k < c or is_possible_without(terms, listed, k) }
-
-    if not listed.has(c) { continue }
-    rest = listed.filter(other => other != c)
-    if with_majorities(terms, rest, closest) is none {
-      prove every k in rest { k < c or is_possible_without(terms, rest, k) } by {
-        fewer_are_possible_without(terms, rest, listed, k)
-      }
-
-      listed = rest
-    }
-  }
-
-  listed
-}
-
-proof fn fewer_are_possible(terms: Terms, fewer: [Int], more: [Int]) {
-  require every c in fewer { more.has(c) }
-  claim if is_possible_with(terms, more) { is_possible_with(terms, fewer) }
-}
-
-proof fn fewer_are_possible_without(terms: Terms, fewer: [Int], more: [Int], left_out: Int) {
-  require every c in fewer { more.has(c) }
-  claim if is_possible_without(terms, more, left_out) {
-    is_possible_without(terms, fewer, left_out)
-  }
-}

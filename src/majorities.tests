@@ -1,4 +1,5 @@
 import random
+import ./conflict
 import ./model { Case }
 import ./obstacle { Obstacle }
 import ./samples { Marks, draw_sitting, published, terms_of }
@@ -120,5 +121,5 @@ test "on chambers of a real size, just the majorities that were won can be requi
   lost = wanted.filter(c => not won.has(c)).last() else return
   greedy = terms_of(Case { ..case, required: won + [lost], wanted: [] })
   expect best_table(greedy, closest) is none
-  expect conflict(greedy, closest).has(lost)
+  expect conflict.find(greedy, :majority(closest)).has(lost)
 }

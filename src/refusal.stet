@@ -1,7 +1,7 @@
 // Tells the whip's office why there's no new table.
 import ./chamber { Table }
+import ./conflict
 import ./display { as_list_item, printable }
-import ./majorities
 import ./obstacle { Obstacle, fewest_held, group_total, places_owed }
 import ./rounding
 import ./rules {
@@ -36,12 +36,13 @@ pub fn explain_marked(terms: Terms) -> Text {
       or promises_nothing(supposed.chamber)
   }
 
-  claim before sitting.conflict(blamed) {
-    if is_possible_unpromised(terms, required) {
-      identical(blamed, terms)
-    } else {
-      is_unpromised(blamed, terms)
-    }
+  claim before conflict.find(blamed, demand) {
+    demand is :majority(_)
+      or if is_possible_unpromised(terms, required) {
+        identical(blamed, terms)
+      } else {
+        is_unpromised(blamed, terms)
+      }
   }
 
   unmarked = terms.with_sitting([])
@@ -65,7 +66,7 @@ fn blame_sitting(terms: Terms) -> Text {
   proved require not is_possible_with(terms, terms.chamber.government.required)
   claim result.starts_with(blames_sitting)
 
-  listed = sitting.conflict(terms)
+  listed = conflict.find(terms, :left_alone)
   var lines: List<Text> = ["Suppose that just these keep their places:"]
   for c in listed { lines.push("  {terms.chamber.committees[c].name}") }
   marked = terms.with_sitting(listed)
@@ -126,7 +127,7 @@ pub fn explain_majorities(terms: Terms, closest: Table) -> Text {
 fn conflict_lines(terms: Terms, closest: Table) -> List<Text> {
   proved require not is_possible_with(terms, terms.chamber.government.required)
 
-  listed = majorities.conflict(terms, closest)
+  listed = conflict.find(terms, :majority(closest))
   var lines: List<Text> = ["These can't be had together:"]
   for c in listed {
     committee = terms.chamber.committees[c]

@@ -1,7 +1,6 @@
-// What marking committees as sitting changes, and which of them stand in the way of a table.
+// What marking committees as sitting changes.
 import ./chamber { Table }
-import ./majorities { is_best, is_rising }
-import ./obstacle { Obstacle }
+import ./majorities { is_best }
 import ./rounding
 import ./rules { controls, distance, error, is_fair, is_fair_with, is_possible_with }
 import ./terms { Terms, adds_up, is_marked_as }
@@ -91,62 +90,10 @@ pub proof fn idle_marks_cost_nothing(terms: Terms, table: Table, more: [Int], ma
   }
 }
 
-fn can_leave_alone(terms: Terms, committees: [Int]) -> Bool {
+pub fn can_leave_alone(terms: Terms, committees: [Int]) -> Bool {
   claim result == is_possible_leaving(terms, committees)
 
   marked = terms.with_sitting(committees)
   proof marks_decide(marked, terms, committees)
   rounding.find_setback(marked, marked.chamber.government.required) is none
-}
-
-// These are sitting committees, in the chamber's order. They can't all be left alone, but they
-// could be if any one were left out.
-pub spec fn is_conflict(terms: Terms, committees: [Int]) -> Bool {
-  (every c in committees { terms.chamber.committees.get(c)?.sitting == true })
-    and is_rising(committees)
-    and not is_possible_leaving(terms, committees)
-    and every c in committees { is_possible_without(terms, committees, c) }
-}
-
-spec fn is_possible_without(terms: Terms, committees: [Int], left_out: Int) -> Bool {
-  is_possible_leaving(terms, committees.filter(c => c != left_out))
-}
-
-// Leaves out each sitting committee in turn, for good if the rest still can't be left alone. The
-// old module's faults are in its last committees, and while one is listed a search ends at once.
-pub fn conflict(terms: Terms) -> List<Int> {
-  proved require not is_possible_with(terms, terms.chamber.government.required)
-  claim is_conflict(terms, result)
-
-  var listed = terms.chamber.sitting()
-  proof marks_decide(terms, terms, listed)
-  for c in 0..terms.chamber.committees.size {
-    invariant every k in listed { terms.chamber.committees.get(k)?.sitting == true }
-    invariant is_rising(listed)
-
-    // Those that are left still conflict, and each one that's been tried is needed for that.
-    invariant not is_possible_leaving(terms, listed)
-    invariant every k in listed { k >= c or is_possible_without(terms, listed, k) }
-
-    if not listed.has(c) { continue }
-    rest = listed.filter(other => other != c)
-    if not can_leave_alone(terms, rest) {
-      prove every k in rest { k >= c or is_possible_without(terms, rest, k) } by {
-        fewer_are_possible(
-          terms,
-          rest.filter(other => other != k),
-          listed.filter(other => other != k),
-        )
-      }
-
-      listed = rest
-    }
-  }
-
-  listed
-}
-
-proof fn fewer_are_possible(terms: Terms, fewer: [Int], more: [Int]) {
-  require every c in fewer { more.has(c) }
-  claim if is_possible_leaving(terms, more) { is_possible_leaving(terms, fewer) }
 }
