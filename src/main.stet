@@ -6,15 +6,15 @@
 import cli
 import glue
 import io
-import ./chamber { Table }
+import ./blame
 import ./majorities { is_best }
 import ./obstacle { Obstacle }
 import ./reader { is_read_from, read_chamber }
 import ./refusal
 import ./report
-import ./rounding
-import ./rules { is_impossible, is_possible_with }
-import ./terms { Terms, WrongFigures, is_from_old_module, is_marked_as }
+import ./rounding { Setback, is_setback }
+import ./rules { is_possible_with }
+import ./terms { Terms, WrongFigures, is_from_old_module }
 
 // Rounds each party's share of each committee, across all the committees at once.
 data Options {
@@ -48,18 +48,14 @@ claim never uses Stdout except [io.write_stdout, cli.read, cli.report]  // cli p
 claim never uses Exit except [cli.read]  // So main's result is the exit code, but for the help.
 
 // "No new table" is only said when there's none.
-claim before refusal.explain(agreed, _) { is_asked_unmarked(agreed) and is_impossible(agreed) }
-claim before refusal.explain_marked(agreed) { is_what_was_asked(agreed) and must_refuse(agreed) }
+claim before blame.assign(agreed, _) { is_what_was_asked(agreed) and must_refuse(agreed) }
 
-// The majorities are only blamed when there would be a table without them.
-claim before refusal.explain_majorities(agreed, _) {
-  is_asked_unmarked(agreed) and not is_impossible(agreed) and must_refuse(agreed)
+claim before refusal.explain(blamed) {
+  any blame.assign(_, _) returned assigned { identical(blamed, assigned) }
 }
 
 claim before io.print_error(text) {
-  (any refusal.explain(_, _) returned why { text == "fair-shares: {why}" })
-    or (any refusal.explain_majorities(_, _) returned why { text == "fair-shares: {why}" })
-    or any refusal.explain_marked(_) returned why { text == "fair-shares: {why}" }
+  any refusal.explain(_) returned why { text == "fair-shares: {why}" }
 }
 
 // A refusal's reason and its promises are those of an obstacle that has been checked.
@@ -72,13 +68,6 @@ spec fn is_what_was_asked(terms: Terms) -> Bool {
     any io.read(path, _) returned text {
       path == options.file.path() and is_read_from(terms.chamber, text)
     }
-  }
-}
-
-// The terms are what was asked, but with no committee sitting.
-spec fn is_asked_unmarked(terms: Terms) -> Bool {
-  any Terms.ask_old_module(_) returned agreed {
-    is_what_was_asked(agreed) and is_marked_as(terms, agreed, [])
   }
 }
 
@@ -108,27 +97,22 @@ fn main() -> u8 {
     }
   }
 
-  is_marked = not agreed.chamber.sitting().is_empty()
   closest = rounding.new_table(agreed) catch obstacle {
-    why = if is_marked { refusal.explain_marked(agreed) } else { refusal.explain(agreed, obstacle) }
-    io.print_error("fair-shares: {why}")
-    return 1
+    return refuse(agreed, :no_fair_table(obstacle))
   }
 
-  table = majorities.best_table(agreed, closest) else {
-    why = if is_marked {
-      refusal.explain_marked(agreed)
-    } else {
-      refusal.explain_majorities(agreed, closest)
-    }
-
-    io.print_error("fair-shares: {why}")
-    return 1
-  }
+  table = majorities.best_table(agreed, closest) else return refuse(agreed, :no_majorities(closest))
 
   io.write_stdout(report.comparison(agreed, table, closest)) catch e {
     return io.report(3, "fair-shares: the output is incomplete: {e}")
   }
 
   0
+}
+
+fn refuse(agreed: Terms, take setback: Setback) -> u8 {
+  proved require is_setback(setback, agreed, agreed.chamber.government.required)
+
+  io.print_error("fair-shares: {refusal.explain(blame.assign(agreed, setback))}")
+  1
 }

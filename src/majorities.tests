@@ -2,7 +2,7 @@ import random
 import ./conflict
 import ./model { Case }
 import ./obstacle { Obstacle }
-import ./samples { Marks, draw_sitting, published, terms_of }
+import ./samples { Marks, draw_sitting, terms_of }
 
 test "the table is the best with the majorities that the slow model keeps" {
   var refused = 0, changed = 0
@@ -22,6 +22,12 @@ test "the table is the best with the majorities that the slow model keeps" {
   }
 
   expect refused > 100 and changed > 100
+}
+
+// The table that would be published, if any.
+fn published(terms: Terms) -> Table? {
+  closest = rounding.new_table(terms) catch Obstacle(_) { return none }
+  best_table(terms, closest)
 }
 
 test "the table is the best of those that leave the sitting committees alone" {

@@ -1,16 +1,14 @@
 import ./model { Case }
+import ./rounding
 import ./samples {
-  Marks, Names, Source, awkward_names, draw, draw_sitting, file_of, party_name, published,
-  read_names, terms_of,
+  Marks, Names, Source, awkward_names, draw, draw_sitting, file_of, party_name, read_names,
+  terms_of,
 }
 
 // Returns no lines if there's a new table.
 fn refusal_lines(terms: Terms) -> List<Text> {
-  _ = rounding.new_table(terms) catch obstacle {
-    return explain(terms, obstacle).lines().map(line => "{line}")
-  }
-
-  []
+  setback = rounding.find_setback(terms, terms.chamber.government.required) else return []
+  explain(blame.assign(terms, setback)).lines().map(line => "{line}")
 }
 
 test "a promise is above the share rounded up" {
@@ -70,7 +68,7 @@ test "the promises that are blamed are impossible without the others" {
       expect Case { ..case, promises }.fair_tables(terms.totals).is_empty()
 
       is_possible = not Case { ..case, promises: [] }.fair_tables(terms.totals).is_empty()
-      expect explain(terms, obstacle).contains("promised places") == is_possible
+      expect refusal_lines(terms)[0].contains("promised places") == is_possible
       tried += 1
     }
   }
@@ -158,7 +156,7 @@ test "a refusal's names and figures are exact, and follow from just the promises
       if lines.is_empty() { continue }
 
       listed = expect_obstacle(case, terms.totals, lines[1..])
-      expect listed.is_empty() == (lines[0] == blames_totals)
+      expect listed.is_empty() == (lines[0] == headline(:totals))
       reasons.push(lines[1])
     }
   }
@@ -193,29 +191,25 @@ test "the totals are blamed just when giving up every promise wouldn't help" {
   var totals_blamed = 0, promises_blamed = 0
   for seed in 0..seeds {
     (case, terms) = draw(source, seed)
-    headline = refusal_lines(terms).first()
+    first = refusal_lines(terms).first()
     if Case { ..case, promises: [] }.fair_tables(terms.totals).is_empty() {
-      expect headline == blames_totals
+      expect first == headline(:totals)
       totals_blamed += 1
     } else if case.fair_tables(terms.totals).is_empty() {
-      expect headline == blames_promises
+      expect first == headline(:promises)
       promises_blamed += 1
     } else {
-      expect headline is none
+      expect first is none
     }
   }
 
   expect totals_blamed >= least_totals and promises_blamed >= least_promises
 }
 
-fn majority_lines(terms: Terms) -> List<Text> {
-  explain_majorities(terms, rounding.new_table(terms)).lines().map(line => "{line}")
-}
-
 test "a single majority is refused in the same form, and its name can't add a line" {
   (size, figures) = each((0, "1 of 0 places"), (1, "1 of 1 place"), (8, "5 of 8 places"))
   case = Case([9, 1], [size], government: [1], required: [0])
-  expect majority_lines(terms_of(case, Names { committees: ["Home\nAffairs"] })) == [
+  expect refusal_lines(terms_of(case, Names { committees: ["Home\nAffairs"] })) == [
     "no new table: the required majorities can't all be kept",
     "These can't be had together:",
     "  {figures} on Home\u{fffd}Affairs",
@@ -251,8 +245,8 @@ test "the majorities that are blamed conflict, with none to spare" {
     fair = case.fair_tables(terms.totals)
     if fair.is_empty() or not case.having(fair, case.required).is_empty() { continue }
 
-    lines = majority_lines(terms)
-    expect lines[0] == blames_majorities
+    lines = refusal_lines(terms)
+    expect lines[0] == headline(:majorities)
     listed = expect_majorities(case, terms.totals, lines[1..])
     if lines.has("These could be had without the promises.") { promises_blamed += 1 }
     if listed.size > 1 { several += 1 }
@@ -264,7 +258,7 @@ test "the majorities that are blamed conflict, with none to spare" {
 
 test "a sitting committee breaks a promise, and its name can't add a line" {
   case = Case([2, 1], [4, 4], [(0, 1, 2)], sitting: [0])
-  expect explain_marked(terms_of(case, Names { committees: ["Home\nAffairs"] })).lines() == [
+  expect refusal_lines(terms_of(case, Names { committees: ["Home\nAffairs"] })) == [
     "no new table: the sitting committees can't all be left alone",
     "Suppose that just these keep their places:",
     "  Home\u{fffd}Affairs",
@@ -276,7 +270,7 @@ test "a sitting committee breaks a promise, and its name can't add a line" {
 
 test "sitting committees that are each fair leave a party no room for its total" {
   case = Case([9, 1], [4, 4, 4, 4, 4], sitting: [0, 1, 2, 3])
-  expect explain_marked(terms_of(case)).lines()[2..]
+  expect refusal_lines(terms_of(case))[2..]
     == ["  C1", "  C2", "  C3", "  C4", "A would hold at least 19 places, against 18 agreed."]
 }
 
@@ -300,17 +294,17 @@ test "the sitting committees that are blamed conflict, with none to spare, for a
     if drawn.has_table(totals) or not Case { ..drawn, sitting: [] }.has_table(totals) { continue }
 
     // If it's no use giving up the promises, the refusal is that of a file without them.
-    text = explain_marked(terms)
+    lines = refusal_lines(terms)
+    text = lines.join("\n")
     unpromised = Case { ..drawn, promises: [] }
     case = if unpromised.has_table(totals) { drawn } else { unpromised }
     if case != drawn {
-      expect text == explain_marked(terms_of(unpromised)) and not text.contains("promise")
+      expect lines == refusal_lines(terms_of(unpromised)) and not text.contains("promise")
       promises_spared += 1
     }
 
-    lines = text.lines().map(line => "{line}")
     listed = case.sitting.filter(c => lines.has("  C{c + 1}"))
-    expect lines[0] == blames_sitting
+    expect lines[0] == headline(:sitting)
     expect lines[2..2 + listed.size] == listed.map(c => "  C{c + 1}")
     expect not Case { ..case, sitting: listed }.has_table(totals)
     for c in listed {
@@ -352,9 +346,7 @@ test "every figure in a refusal is plain digits, and only 1 is singular, at any 
   for seed in 0..1500 {
     (small, _) = draw_sitting(:recorded, seed)
     for case in [small, enlarged(small)] {
-      terms = terms_of(case)
-      if published(terms) is not none { continue }
-      for line in explain_marked(terms).lines() {
+      for line in refusal_lines(terms_of(case)) {
         words = line.words().map(word => word.trim_chars(punctuation))
         for at, word in words {
           if not word[0].is_digit() { continue }

@@ -16,7 +16,6 @@ pub fn new_table(terms: Terms) -> Table {
   }
 
   claim if fails { is_impossible(terms) }
-  claim if fails Obstacle(obstacle) { obstacle.blocks(terms) }
 
   (table, prices) = search.closest_table(terms) catch obstacle {
     if not obstacle.blocks(terms) { panic("the search gave up without a good reason") }
@@ -55,7 +54,7 @@ pub type Setback = no_fair_table(Obstacle) | no_majorities(closest: Table)
 // There's no table with these majorities, and the setback is the right one.
 pub spec fn is_setback(setback: Setback, terms: Terms, majorities: [Int]) -> Bool {
   not is_possible_with(terms, majorities) and match setback {
-    :no_fair_table(obstacle) => is_impossible(terms) and obstacle.blocks(terms)
+    :no_fair_table(_) => is_impossible(terms)
     :no_majorities(_) => not is_impossible(terms)
   }
 }

@@ -1,13 +1,9 @@
 // Builds chambers for tests. The parties are A, B, C and so on, and the committees C1, C2, C3.
 import json { Json }
 import random
-import ./chamber { Table }
-import ./majorities
 import ./model { Case }
-import ./obstacle { Obstacle }
 import ./old_module { Figures, OldModule }
 import ./reader { read_chamber }
-import ./rounding
 import ./terms { Terms }
 
 pub fn party_name(party: Int) -> Text { "{Char(u8(65 + party))}" }
@@ -73,12 +69,6 @@ fn file_government(case: Case, names: Names) -> FileGovernment? {
 // The figures come from the real Python module.
 pub fn terms_of(case: Case, names: Names = Names {}) -> Terms {
   Terms.ask_old_module(read_chamber(file_of(case, names)))
-}
-
-// The table that would be published, if any.
-pub fn published(terms: Terms) -> Table? {
-  closest = rounding.new_table(terms) catch Obstacle(_) { return none }
-  majorities.best_table(terms, closest)
 }
 
 // Where a drawn chamber comes from, and who agrees its totals.

@@ -12,8 +12,16 @@ pub spec fn leaves_alone(terms: Terms, committees: [Int], table: Table) -> Bool 
   }
 }
 
+// The table would be fair if no committee were sitting, and nothing had been promised.
+pub spec fn is_rounded_table(terms: Terms, table: Table) -> Bool {
+  chamber = terms.chamber
+  adds_up(chamber, terms.totals, table) and every c, row in table {
+    every p, places in row { error(chamber, c, p, places) < chamber.total_strength }
+  }
+}
+
 // The table would be fair if no committee were sitting.
-spec fn is_fair_unmarked(terms: Terms, table: Table) -> Bool {
+pub spec fn is_fair_unmarked(terms: Terms, table: Table) -> Bool {
   chamber = terms.chamber
   adds_up(chamber, terms.totals, table) and every c, row in table {
     every p, places in row {
@@ -39,6 +47,14 @@ proof fn marks_only_narrow(marked: Terms, terms: Terms, committees: [Int], table
   claim distance(marked, table) == distance(terms, table)
   claim every c: Int {
     controls(marked.chamber, table, c) == controls(terms.chamber, table, c)
+  }
+}
+
+pub proof fn no_marks_rule_out_nothing(unmarked: Terms, terms: Terms) {
+  require is_marked_as(unmarked, terms, [])
+  claim every table: Table { is_fair(unmarked, table) == is_fair_unmarked(terms, table) }
+  claim every table: Table {
+    rules.is_fair_unpromised(unmarked, table) == is_rounded_table(terms, table)
   }
 }
 
