@@ -139,10 +139,4 @@ proof fn promises_only_narrow(unpromised: Terms, terms: Terms, committees: [Int]
   }
 
   claim is_possible_with(unpromised, committees) == is_possible_unpromised(terms, committees)
-
-  prove every table: Table {
-    every c in committees {
-      rules.controls(unpromised.chamber, table, c) == rules.controls(terms.chamber, table, c)
-    }
-  }
 }

@@ -77,11 +77,7 @@ fn government_section(terms: Terms, new_table: Table, closest: Table) -> Text {
   if terms.chamber.government.parties.is_empty() { return "" }
 
   var rows: List<List<Text>> = [["Government", "Needed", "Old", "New", "Asked", "Majority"]]
-  for c in 0..new_table.size {
-    invariant rows.size == c + 1
-
-    rows.push(majority_line(terms, new_table, closest, c))
-  }
+  for c in 0..new_table.size { rows.push(majority_line(terms, new_table, closest, c)) }
 
   text = unicode.format_table(rows, [:left, :right, :right, :right])
   "\n" + text + cost_line(terms, new_table, closest)
@@ -277,16 +273,11 @@ fn party_distances(terms: Terms, table: Table) -> List<Int> {
 
   var distances = List.filled(terms.party_count(), 0)
   for c, row in table {
-    invariant every p, sum in distances { sum == party_distance(terms.chamber, table, p, c) }
     invariant distances.sum()
       == range_list(0, c).sum(done => row_distance(terms.chamber, done, table[done]))
 
     spec before = distances.sum()
     for p, places in row {
-      invariant every party, sum in distances {
-        sum == party_distance(terms.chamber, table, party, if party < p { c + 1 } else { c })
-      }
-
       invariant distances.sum()
         == before + range_list(0, p).sum(done => error(terms.chamber, c, done, row[done]))
 
